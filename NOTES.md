@@ -1,0 +1,17 @@
+# Notes
+
+## Open questions about the spec
+- "The scrapes allowed must always be enough" could mean enough for a perfect player, or enough
+  whatever the player does. We take the stronger reading: a scrape that could leave too few to
+  finish is refused, and costs nothing.
+- "Exactly one order must fit the evidence" is taken to count the scrapes as evidence. Before them,
+  several orders fit, since "several could have done it".
+
+## Rules that must always hold
+1. Painters never break a habit. Each repaints everything they have a habit for, and nothing else.
+2. Nothing I'm shown is a lie. The new scenery and every scrape come from the one true order.
+3. I never have to guess. Whichever flats I scrape, the scrapes I have left are enough to leave
+   exactly one order that fits.
+4. A wrong answer plays out by the same rules as the right one, and only the right one wins.
+5. Every night has a carousel, a brass band and one cake that several painters could have made, and
+   the toast goes to the one who did.
