@@ -1,0 +1,40 @@
+// Two other orders make the same scenery as this one. The desk and the examiner tell them apart.
+const truth: Order = [:pim, :hattie, :ines, :cosmo]
+
+expect Mystery.open(truth, 1) fails :too_few_scrapes
+expect Mystery.open([:odile, :ines], 5) fails :too_few_scrapes
+expect Mystery.open([:odile, :bram, :odile], 5) fails :painter_repeats
+
+test "the evidence lists the crew alphabetically" {
+  expect Mystery.open(truth, 2).evidence == Evidence {
+    crew: [:cosmo, :hattie, :ines, :pim],
+    scenery: [:cake, :carousel, :brass_band, :boat, :brass_band],
+    scrapes: [],
+  }
+}
+
+test "one scrape can be wasted, but not a second that's needed" {
+  var mystery = Mystery.open(truth, 3)
+  expect mystery.scrape(:clock).beneath == :clock
+  expect mystery.scrape(:clock) fails :already_scraped(_)
+  expect mystery.scrape(:blackboard) fails :too_few_would_be_left
+  expect mystery.scrapes_left == 2
+
+  expect mystery.advice() == :desk
+  expect mystery.scrape(:desk).beneath == :carousel
+  expect not mystery.is_settled()
+  expect mystery.scrape(:examiner).beneath == :whale
+  expect mystery.is_settled()
+  expect mystery.scrape(:blackboard) fails :none_left
+}
+
+test "a lookalike is ruled out by the scrape that shows the difference" {
+  var mystery = Mystery.open(truth, 2)
+  rival: Order = [:hattie, :pim, :ines, :cosmo]
+  expect mystery.judge(rival) == :lookalike
+
+  seen = mystery.scrape(:desk)
+  expect mystery.judge(rival) == :against(seen)
+  expect mystery.judge([:cosmo, :hattie, :ines, :pim]) == :other_scenery
+  expect mystery.judge(truth) == :right
+}
