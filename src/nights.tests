@@ -1,0 +1,82 @@
+// Checks every night against a plain model, which shares only the table of habits with the game.
+import ./crew { Painter, Picture, habit }
+import ./mystery { Evidence, Mystery }
+import ./stage { Flat, cake_painter }
+
+data Coat { picture: Picture, painter: Painter? }
+
+// Every coat on a flat, with the top one first.
+fn coats(flat: Flat, order: [Painter]) -> List<Coat> {
+  var stack: List<Coat> = [Coat { picture: flat.old_picture, painter: none }]
+  for painter in order {
+    if habit(painter, stack[0].picture) is some(picture) {
+      stack.insert(0, Coat { picture, painter })
+    }
+  }
+
+  stack
+}
+
+fn permutations(crew: [Painter]) -> List<Order> {
+  first = crew.first() else return [[]]
+  var found = List<Order>()
+  for rest in permutations(crew[1..]) {
+    for at in 0..=rest.size { found.push(rest[..at] + [first] + rest[at..]) }
+  }
+
+  found
+}
+
+fn fitting_orders(evidence: Evidence) -> List<Order> {
+  permutations(evidence.crew).filter(order => {
+    Flat.all.map(flat => coats(flat, order)[0].picture) == evidence.scenery
+      and evidence.scrapes.all(seen => coats(seen.flat, order).get(1)?.picture == seen.beneath)
+  })
+}
+
+fn cake_painters(order: [Painter]) -> List<Painter> {
+  top_coats = Flat.all.map(flat => coats(flat, order)[0])
+  top_coats.filter(coat => coat.picture == :cake).filter_map(coat => coat.painter)
+}
+
+// Tries every series of scrapes. Wherever no more are allowed, only the answer may fit.
+fn explore(mystery: Mystery, answer: Order) {
+  var is_dead_end = true
+  for flat in Flat.all {
+    var next = copy mystery
+    _ = next.scrape(flat) catch _ { continue }
+    is_dead_end = false
+    explore(next, answer)
+  }
+
+  fitting = fitting_orders(mystery.evidence)
+  expect mystery.is_settled() == (fitting == [answer])
+  if is_dead_end { expect fitting == [answer] }
+}
+
+test "whichever flats are scraped, exactly one order fits in the end" {
+  night = all[each(0..all.size)]
+  explore(Mystery.open(night.order, night.scrapes), night.order)
+}
+
+test "every night has a carousel, a band and one cake that several could have painted" {
+  night = all[each(0..all.size)]
+  evidence = Mystery.open(night.order, night.scrapes).evidence
+  expect evidence.scenery.has(:carousel) and evidence.scenery.has(:brass_band)
+  expect Flat.all.all(flat => not evidence.scenery.has(flat.old_picture))
+
+  [painter] = cake_painters(night.order) else panic("there isn't exactly one cake")
+  expect cake_painter(night.order) == painter
+  expect fitting_orders(evidence).any(order => cake_painters(order) != [painter])
+}
+
+test "every night has exactly one scrape to spare" {
+  night = all[each(0..all.size)]
+  _ = Mystery.open(night.order, night.scrapes - 1)
+  expect Mystery.open(night.order, night.scrapes - 2) fails :too_few_scrapes
+}
+
+test "no two nights look alike" {
+  expect Set.of(all.map(night => Mystery.open(night.order, night.scrapes).evidence)).size
+    == all.size
+}
