@@ -1,0 +1,26 @@
+import ./crew { habit }
+
+expect tell([:ines, :pim, :bram, :odile]) == [
+  "The sleeper sits down at a carousel. A cleverer child's answers go by once a minute.",
+  "High on the wall, a moon counts off the minutes. There are two weeks to go.",
+  "The questions are chalked on a whale. It dives, taking the algebra with it.",
+  "The sleeper turns over a cake and begins. At last, a subject with some layers to it.",
+  "Down the aisle comes a brass band, looking for cheats. It calls for silence, in B flat.",
+  "Then everybody sings, and the sleeper wakes with crumbs on the pillow.",
+]
+
+test "with no painters, it's the exam dream" {
+  dream = tell([])
+  expect dream[0] == "The sleeper sits down at a desk."
+  expect dream[5] == "There is no cake. The sleeper wakes with a feeling that someone forgot."
+}
+
+expect tell([:ines, :odile, :pim, :bram])[5]
+  == "With 3 cakes to blow out, the sleeper wakes 3 years older."
+
+test "every coat that can go on a flat has its own mishap" (flat: Flat, order: List<Painter>) {
+  top = paint(flat, order).top
+  for painter in Painter.all {
+    if habit(painter, top) is some(picture) { expect mishap(flat, picture) is not none }
+  }
+}
