@@ -10,6 +10,9 @@ pub table Flat | old_picture: Picture {
   examiner     | :examiner
 }
 
+// The number that the player knows it by.
+pub fn Flat.number(self) -> Int { Int(self) + 1 }
+
 // A painted flat. `beneath` and `painter` describe the top coat, and are none if nobody added one.
 pub data Surface { top: Picture, beneath: Picture? = none, painter: Painter? = none }
 

@@ -1,0 +1,84 @@
+// Reads a line that the player typed.
+import ./crew { Painter, Picture }
+import ./mystery { Evidence }
+import ./orders { Order }
+import ./stage { Flat }
+
+pub type Command = scrape(Flat) | answer(Order) | look | hint | help | quit
+
+pub type Mistake =
+  | unknown_command
+  | unknown_flat
+  | several_flats(Picture)
+  | unknown_painter
+  | not_on_shift(Painter)
+  | named_twice(Painter)
+  | left_out(List<Painter>)
+
+const separators = ascii_set(" \t,.>-")
+const fillers: List<Text> = ["and", "flat", "the", "then"]
+
+// Returns none if the line has no words that matter.
+pub fn parse(line: Str, evidence: Evidence) -> Command? {
+  lower = line.lower_ascii()
+  words = lower.split_in(separators).filter(word => not word.is_empty() and not fillers.has(word))
+  match words {
+    [] => none
+    ["look" | "l"] => :look
+    ["hint"] => :hint
+    ["help" | "?"] => :help
+    ["quit" | "q" | "exit"] => :quit
+    ["scrape" | "s", ..] => :scrape(parse_flat(words[1..].join(" "), evidence))
+    ["order", ..] => :answer(parse_order(words[1..], evidence.crew))
+    [first, ..] => {
+      if painters_in(first) is none { fail Mistake.unknown_command }
+      :answer(parse_order(words, evidence.crew))
+    }
+  }
+}
+
+// A flat goes by its number, by its old picture, or by a new picture that no other flat shows.
+fn parse_flat(name: Str, evidence: Evidence) -> Flat {
+  for flat in Flat.all {
+    if name == "{flat.number()}" or is_called(flat.old_picture, name) { return flat }
+  }
+
+  match Flat.all.filter(flat => is_called(evidence.scenery[Int(flat)], name)) {
+    [] => fail Mistake.unknown_flat
+    [flat] => flat
+    [flat, ..] => fail Mistake.several_flats(evidence.scenery[Int(flat)])
+  }
+}
+
+// The last word of a name is enough, as in "band".
+fn is_called(picture: Picture, name: Str) -> Bool {
+  picture.noun == name or picture.noun.ends_with(" {name}")
+}
+
+fn parse_order(words: [Str], crew: [Painter]) -> Order {
+  var order = Order()
+  for word in words {
+    painters = painters_in(word) else fail Mistake.unknown_painter
+    for painter in painters {
+      if not crew.has(painter) { fail Mistake.not_on_shift(painter) }
+      if order.has(painter) { fail Mistake.named_twice(painter) }
+      order.push(painter)
+    }
+  }
+
+  missing = crew.filter(painter => not order.has(painter))
+  if not missing.is_empty() { fail Mistake.left_out(missing) }
+  order
+}
+
+// A word is one painter's name, or a run of initials.
+fn painters_in(word: Str) -> List<Painter>? {
+  if Painter.from_name(word) is some(painter) { return [painter] }
+
+  var painters = List<Painter>()
+  for initial in word.bytes {
+    painters.push(try Painter.all.first_where(painter => painter.name[0] == initial))
+  }
+
+  painters
+}

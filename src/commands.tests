@@ -1,0 +1,54 @@
+fn parsed(line: Str) -> Command? {
+  parse(line, Evidence {
+    crew: [:cosmo, :hattie, :ines, :pim],
+    scenery: [:cake, :carousel, :brass_band, :boat, :brass_band],
+    scrapes: [],
+  })
+}
+
+expect parsed(" \t") is none
+expect parsed("LOOK") == :look
+expect parsed("hint") == :hint
+expect parsed("?") == :help
+expect parsed("q") == :quit
+expect parsed(each("dance", "look out", "gâteau")) fails :unknown_command
+
+test "a flat goes by its number or by either picture" {
+  line = each("scrape 4", "s 4", "scrape flat 4", "Scrape the exam paper.", "s paper", "s boat")
+  expect parsed(line) == :scrape(:exam_paper)
+}
+
+expect parsed(each("scrape", "scrape 0", "scrape 6", "scrape 1 2", "s whale")) fails :unknown_flat
+expect parsed("scrape band") fails :several_flats(:brass_band)
+
+test "an order is names or initials" {
+  line = each(
+    "order Pim Ines Hattie Cosmo",
+    "Pim, then Ines, Hattie and Cosmo.",
+    "p -> i -> h -> c",
+    "PIHC",
+  )
+  expect parsed(line) == :answer([:pim, :ines, :hattie, :cosmo])
+}
+
+expect parsed("pim ines hatty cosmo") fails :unknown_painter
+expect parsed("pim ines odile cosmo") fails :not_on_shift(:odile)
+expect parsed("pim ines pim cosmo") fails :named_twice(:pim)
+expect parsed("pim ines") fails :left_out([:cosmo, :hattie])
+expect parsed("order") fails :left_out([:cosmo, :hattie, :ines, :pim])
+
+test "every painter has their own initial" {
+  painter = each(Painter.all)
+  expect painters_in(painter.name.first_bytes(1)) == [painter]
+}
+
+test "an answer is accepted just when it has the whole crew" {
+  names: List<Painter> = [:cosmo, :hattie, :ines, :pim, :odile]
+  typed: Order = [each(names), each(names), each(names), each(names)]
+  line = typed.map(painter => painter.title).join(" ")
+  if names[..4].all(painter => typed.has(painter)) {
+    expect parsed(line) == :answer(typed)
+  } else {
+    expect parsed(line) fails :not_on_shift(_) | :named_twice(_)
+  }
+}
