@@ -2,7 +2,7 @@
 import ./crew { Painter, Picture }
 import ./stage { Flat, paint, scenery }
 
-// Returns a paragraph for each flat, and one for waking up.
+// Returns a couplet for each flat, and a line for waking up.
 pub fn tell(order: [Painter]) -> List<Text> {
   scenes = Flat.all.map(flat => scene(flat, paint(flat, order).top))
   scenes + [waking(scenery(order).count(picture => picture == :cake))]
@@ -18,7 +18,7 @@ fn scene(flat: Flat, picture: Picture) -> Text {
     :examiner => "Down the aisle comes {thing}, looking for cheats."
   }
 
-  if mishap(flat, picture) is some(rest) { "{opening} {rest}" } else { opening }
+  if mishap(flat, picture) is some(rest) { "{opening}\n    {rest}" } else { opening }
 }
 
 // There's one for every picture that the crew can paint on each flat.

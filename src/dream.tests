@@ -1,11 +1,11 @@
 import ./crew { habit }
 
 expect tell([:ines, :pim, :bram, :odile]) == [
-  "The sleeper sits down at a carousel. A cleverer child's answers go by once a minute.",
-  "High on the wall, a moon counts off the minutes. There are two weeks to go.",
-  "The questions are chalked on a whale. It dives, taking the algebra with it.",
-  "The sleeper turns over a cake and begins. At last, a subject with some layers to it.",
-  "Down the aisle comes a brass band, looking for cheats. It calls for silence, in B flat.",
+  "The sleeper sits down at a carousel.\n    A cleverer child's answers go by once a minute.",
+  "High on the wall, a moon counts off the minutes.\n    There are two weeks to go.",
+  "The questions are chalked on a whale.\n    It dives, taking the algebra with it.",
+  "The sleeper turns over a cake and begins.\n    At last, a subject with some layers to it.",
+  "Down the aisle comes a brass band, looking for cheats.\n    It calls for silence, in B flat.",
   "Then everybody sings, and the sleeper wakes with crumbs on the pillow.",
 ]
 

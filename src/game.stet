@@ -1,0 +1,170 @@
+// One sitting of the game. It takes the player's lines, and returns what to print.
+import unicode/wrapping
+import ./charts
+import ./commands { Mistake }
+import ./crew { Painter }
+import ./dream
+import ./mystery { Mystery, Refusal, Scrape }
+import ./nights
+import ./orders { Order }
+import ./stage { Flat, cake_painter }
+import ./story
+
+const columns = 78.0
+
+pub type NightNumber = Int where 1 <= it <= nights.all.size, "must be from 1 to 12"
+
+pub type Game { number: NightNumber, mystery: Mystery, pub readonly is_over: Bool = false }
+
+pub fn Game.new(number: NightNumber) -> Game {
+  night = nights.all[number - 1]
+  mystery = Mystery.open(night.order, night.scrapes) catch e { panic("a night is unfair: {e}") }
+  Game { number, mystery }
+}
+
+pub fn Game.opening(self) -> Text {
+  page([
+    "WHO PAINTED THE CAKE\nNight {@number} of {nights.all.size}",
+    prose(story.premise),
+    prose(story.roll_call(@mystery.evidence.crew)),
+    prose(story.rules),
+    @board(),
+    @instructions(),
+  ])
+}
+
+// Returns none for a blank line.
+pub fn Game.respond(edit self, line: Str) -> Text? {
+  command = commands.parse(line, @mystery.evidence) catch e { return prose(@correction(e)) }
+  match try command {
+    :scrape(flat) => @scrape(flat)
+    :answer(order) => @answer(order)
+    :look => @board()
+    :hint | :help => page([prose(story.rules), @instructions()])
+    :quit => {
+      @is_over = true
+      "The crew drink to persons unknown. Good night."
+    }
+  }
+}
+
+fn Game.board(self) -> Text {
+  page([
+    "Habits (who turns what into what)\n{charts.habits(@mystery.evidence.crew)}",
+    "Scenery\n{charts.flats(@mystery.evidence)}",
+    @scrapes_left(),
+  ])
+}
+
+fn Game.scrapes_left(self) -> Text {
+  "You have {@mystery.scrapes_left.with_noun("scrape", "scrapes")} left."
+}
+
+fn Game.instructions(self) -> Text {
+  example = @mystery.evidence.crew.map(painter => painter.title).join(" ")
+  """
+    Type a line:
+      scrape 2    to see what's just beneath the top coat of flat 2
+      {example}
+                  to name an order, first to last (initials will do)
+      look        to see the habits and the scenery again
+      help, quit
+    """
+}
+
+fn Game.scrape(edit self, flat: Flat) -> Text {
+  seen = @mystery.scrape(flat) catch e { return prose(refusal_text(e)) }
+  top = @mystery.evidence.scenery[Int(flat)]
+  page([
+    prose("You scrape a corner of the {top.noun} on flat {flat.number()}, and find {found(seen)}."),
+    charts.flats(@mystery.evidence),
+    @scrapes_left(),
+  ])
+}
+
+fn found(seen: Scrape) -> Str { seen.beneath?.with_article else "bare canvas" }
+
+fn refusal_text(refusal: Refusal) -> Text {
+  match refusal {
+    :already_scraped(seen) => "You've scraped flat {seen.flat.number()}, and found {found(seen)}."
+    :none_left => "You have no scrapes left, and need none: only one order fits what you've seen."
+    :too_few_would_be_left => """
+      The stage manager catches your wrist. "Not that one, or you could run out of scrapes with more
+      than one order still in the running." You keep the scrape.
+      """
+  }
+}
+
+// Every answer is played out in the same way, before the player hears whether it's right.
+fn Game.answer(edit self, order: Order) -> Text {
+  performance = page([
+    "The crew shut their eyes and go through it again.",
+    charts.replay(order),
+    "The curtain rises.",
+    dream.tell(order).join("\n"),
+  ])
+
+  objection = match @mystery.judge(order) {
+    :right => {
+      @is_over = true
+      return page([performance, @ending(order)])
+    }
+    :other_scenery => "That isn't the dream the sleeper had. {@differences(order)}"
+    :against(seen) => """
+      It's the right dream with the wrong paint underneath. You found {found(seen)} beneath flat
+      {seen.flat.number()}, and this order doesn't leave that there.
+      """
+    :lookalike => """
+      It's the right dream, and fits all you've seen so far, but so does another order, and that's
+      the one they came in. The difference is under the paint, so scrape a flat.
+      """
+  }
+
+  page([performance, prose(objection)])
+}
+
+fn Game.differences(self, order: Order) -> Text {
+  made = stage.scenery(order)
+  real = @mystery.evidence.scenery
+  wrong = Flat.all.filter(flat => made[Int(flat)] != real[Int(flat)])
+  "The real one had {listed(wrong.map(flat => "{real[Int(flat)].with_article} on flat {flat.number()}"))}."
+}
+
+fn Game.ending(self, order: Order) -> Text {
+  painter = cake_painter(order) else panic("every night has exactly one cake")
+  luck = if @mystery.is_settled() { "" } else { " You named it before your scrapes had proved it." }
+  onward = if @number < nights.all.size {
+    "For the next case, run this again with night {@number + 1}."
+  } else {
+    "That was the last case. Sleep well."
+  }
+
+  paragraphs = ["That's the dream, and that's the order!{luck}"] + story.toast(painter) + [onward]
+  page(paragraphs.map(paragraph => prose(paragraph)))
+}
+
+fn Game.correction(self, mistake: Mistake) -> Text {
+  crew = names(@mystery.evidence.crew)
+  match mistake {
+    :unknown_command => "That isn't a command or an order. Type help to see what is."
+    :unknown_flat => "Scrape which flat? Give one number from 1 to {Flat.all.size}."
+    :several_flats(picture) => "More than one flat shows {picture.with_article}. Give its number."
+    :unknown_painter => "One of those names isn't a painter's. Tonight's crew are {crew}."
+    :not_on_shift(painter) => "{painter.title} had the night off. Tonight's crew are {crew}."
+    :named_twice(painter) => "{painter.title} only came through once."
+    :left_out(painters) => "Name the whole crew on one line. You left out {names(painters)}."
+  }
+}
+
+fn names(painters: [Painter]) -> Text { listed(painters.map(painter => "{painter.title}")) }
+
+fn listed(items: [Text]) -> Text {
+  if items.size < 2 { return items.join("") }
+  "{items[..items.size - 1].join(", ")} and {items[items.size - 1]}"
+}
+
+fn prose(text: Str) -> Text {
+  wrapping.at_spaces(text.replace("\n", " "), columns, word => F64(word.size)).join("\n")
+}
+
+fn page(paragraphs: [Text]) -> Text { paragraphs.join("\n\n") }

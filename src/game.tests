@@ -1,0 +1,81 @@
+import ./orders { all_orders }
+
+// The reply, with its line breaks and indents turned into single spaces.
+fn Game.say(edit self, line: Str) -> Text {
+  reply = @respond(line) else panic("there was no reply")
+  expect reply.lines().all(row => row.size <= 78)
+  reply.words().list().join(" ")
+}
+
+fn typed(order: [Painter]) -> Text { order.map(painter => painter.title).join(" ") }
+
+test "every order is played out, and only the true one wins" {
+  set_time_limit(120s)
+  number = each(1..=nights.all.size)
+  start = Game.new(number)
+  for order in all_orders(start.mystery.evidence.crew) {
+    var game = copy start
+    reply = game.respond(typed(order)) else panic("there was no reply")
+    expect reply.contains(charts.replay(order)) and reply.contains(dream.tell(order).join("\n"))
+    expect reply.lines().all(row => row.size <= 78)
+    expect game.is_over == (order == nights.all[number - 1].order)
+    expect reply.contains("who painted the cake!") == game.is_over
+  }
+}
+
+test "the toast goes to whoever painted the cake" {
+  bakers = "Bram Pim Hattie Pim Wendell Bram Bram Wendell Hattie Pim Hattie Wendell".words().list()
+  number = each(1..=nights.all.size)
+  var game = Game.new(number)
+  reply = game.say(typed(nights.all[number - 1].order))
+  expect reply.contains("To {bakers[number - 1]}, who painted the cake!")
+  expect reply.ends_with(if number == 12 { "Sleep well." } else { "night {number + 1}." })
+}
+
+test "the opening fits the screen, and doesn't give the order away" {
+  number = each(1..=nights.all.size)
+  opening = Game.new(number).opening()
+  expect opening.lines().all(row => row.size <= 78)
+  expect not opening.contains(typed(nights.all[number - 1].order))
+}
+
+test "a wrong answer is told what's wrong with it" {
+  var game = Game.new(1)
+  expect game.say("obip")
+    .ends_with("The real one had a carousel on flat 1, a moon on flat 2 and a cake on flat 4.")
+  expect game.say("ibpo").ends_with("The difference is under the paint, so scrape a flat.")
+  _ = game.say("scrape cake")
+  expect game.say("ibpo").contains("You found a moon beneath flat 4, and this order doesn't")
+  expect game.say("ipbo").contains("that's the order! The stage manager")
+}
+
+test "a lucky answer wins, and is told that it was early" {
+  var game = Game.new(1)
+  expect game.say("ipbo").contains("You named it before your scrapes had proved it.")
+}
+
+test "only a scrape that shows something costs one" {
+  var game = Game.new(1)
+  expect game.say("scrape 1")
+    .starts_with("You scrape a corner of the carousel on flat 1, and find a desk.")
+  expect game.say("scrape 1") == "You've scraped flat 1, and found a desk."
+  expect game.say("scrape 9") == "Scrape which flat? Give one number from 1 to 5."
+  expect game.say("scrape 2").starts_with("The stage manager catches your wrist.")
+  expect game.say("look").ends_with("You have 1 scrape left.")
+  expect game.say("scrape 4").ends_with("You have 0 scrapes left.")
+  expect game.say("scrape 2").starts_with("You have no scrapes left")
+}
+
+test "a slip in an answer is explained" {
+  var game = Game.new(1)
+  expect game.say("pim") == "Name the whole crew on one line. You left out Bram, Ines and Odile."
+  expect game.say("pim pim") == "Pim only came through once."
+  expect game.say("tansy")
+    == "Tansy had the night off. Tonight's crew are Bram, Ines, Odile and Pim."
+  expect game.respond("") is none
+}
+
+test "any line gets a reply that fits the screen, or none" (number: NightNumber, line: Text) {
+  var game = Game.new(number)
+  if game.respond(line) is some(reply) { expect reply.lines().all(row => row.size <= 78) }
+}

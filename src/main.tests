@@ -1,0 +1,32 @@
+import server/scenarios { CommandResult, run_command }
+
+fn with_game(scene: fn()) { scenarios.run(main, autostart: false, scene) }
+
+test "the first night is played to its toast, and nothing is read after it" with scenarios {
+  with_game(() => {
+    played = run_command("", input: "scrape cake\r\nInes Pim Bram Odile\r\nquit\r\n")
+    expect played.exit_code == 0 and played.stderr == ""
+    expect played.stdout.starts_with("WHO PAINTED THE CAKE\nNight 1 of 12\n")
+    expect played.stdout.contains("on flat 4, and find a moon.")
+    expect played.stdout.contains("\"To Bram, who painted the cake!")
+    expect played.stdout.ends_with("run this again with night 2.\n\n")
+  })
+}
+
+test "quitting, or the end of the input, gives nothing away" with scenarios {
+  with_game(() => {
+    opening = "{Game.new(12).opening()}\n\n"
+    farewell = "\nThe crew drink to persons unknown. Good night.\n\n"
+    expect run_command("12", input: "") == CommandResult { stdout: opening }
+    expect run_command("12", input: "\nquit\nlook\n")
+      == CommandResult { stdout: opening + farewell }
+  })
+}
+
+test "a night that doesn't exist is refused" with scenarios {
+  night = each("0", "13")
+  with_game(() => {
+    stderr = "cake: NIGHT: must be from 1 to 12 (see --help)\n"
+    expect run_command(night) == CommandResult { exit_code: 2, stderr }
+  })
+}
