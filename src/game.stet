@@ -14,7 +14,12 @@ const columns = 78.0
 
 pub type NightNumber = Int where 1 <= it <= nights.all.size, "must be from 1 to 12"
 
-pub type Game { number: NightNumber, mystery: Mystery, pub readonly is_over: Bool = false }
+pub type Game {
+  number: NightNumber,
+  mystery: Mystery,
+  turns_hinted: Size = 0,
+  pub readonly is_over: Bool = false,
+}
 
 pub fn Game.new(number: NightNumber) -> Game {
   night = nights.all[number - 1]
@@ -40,7 +45,8 @@ pub fn Game.respond(edit self, line: Str) -> Text? {
     :scrape(flat) => @scrape(flat)
     :answer(order) => @answer(order)
     :look => @board()
-    :hint | :help => page([prose(story.rules), @instructions()])
+    :hint => prose(@hint())
+    :help => page([prose(story.rules), @instructions()])
     :quit => {
       @is_over = true
       "The crew drink to persons unknown. Good night."
@@ -68,7 +74,7 @@ fn Game.instructions(self) -> Text {
       {example}
                   to name an order, first to last (initials will do)
       look        to see the habits and the scenery again
-      help, quit
+      hint, help, quit
     """
 }
 
@@ -93,6 +99,17 @@ fn refusal_text(refusal: Refusal) -> Text {
       than one order still in the running." You keep the scrape.
       """
   }
+}
+
+// Points to a flat while several orders fit. After that, each hint gives away one more turn.
+fn Game.hint(edit self) -> Text {
+  if @mystery.advice() is some(flat) {
+    return "More than one order fits so far, and they disagree about what's beneath flat {flat.number()}."
+  }
+
+  if @turns_hinted < @mystery.evidence.crew.size { @turns_hinted += 1 }
+  known = @mystery.first_turns(@turns_hinted).map(painter => painter.title).join(", then ")
+  "Only one order fits now. First came {known}."
 }
 
 // Every answer is played out in the same way, before the player hears whether it's right.

@@ -79,3 +79,22 @@ test "any line gets a reply that fits the screen, or none" (number: NightNumber,
   var game = Game.new(number)
   if game.respond(line) is some(reply) { expect reply.lines().all(row => row.size <= 78) }
 }
+
+test "hints point to a flat, and then give the order away a turn at a time" {
+  var game = Game.new(1)
+  expect game.say("hint").ends_with("they disagree about what's beneath flat 4.")
+  _ = game.say("scrape 4")
+  expect game.say("hint") == "Only one order fits now. First came Ines."
+  expect game.say("hint") == "Only one order fits now. First came Ines, then Pim."
+}
+
+test "following the hints wins every night" {
+  var game = Game.new(each(1..=nights.all.size))
+  while game.say("hint").cut_text("beneath flat ").1 is some(flat) {
+    expect game.say("scrape {flat}").starts_with("You scrape")
+  }
+
+  for _ in 0..6 { _ = game.say("hint") }
+  order = game.say("hint").cut_text("First came ").1 else panic("no order was hinted")
+  expect game.say(order).contains("that's the order! The stage manager")
+}

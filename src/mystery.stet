@@ -105,6 +105,8 @@ pub fn Mystery.advice(self) -> Flat? {
   if @is_settled() { none } else { best_scrape(@suspects, @scrapes_left) }
 }
 
+pub fn Mystery.first_turns(self, turns: Size) -> [Painter] { @answer.first_items(turns) }
+
 pub type Verdict =
   | right
   | other_scenery
