@@ -1,0 +1,31 @@
+#!/bin/sh
+# Plays the built program, for what the simulated tests can't show.
+set -e
+
+# The opening arrives before any input does, and so does each reply before the next line.
+mkfifo typed shown
+"$PROGRAM" <typed >shown &
+exec 3>typed 4<shown
+wait_for() {
+  while read -r line <&4; do
+    case "$line" in *"$1"*) return 0 ;; esac
+  done
+  echo "the game never printed: $1" >&2
+  return 1
+}
+wait_for "hint, help, quit"
+echo "scrape cake" >&3
+wait_for "find a moon"
+echo "Ines Pim Bram Odile" >&3
+wait_for "To Bram, who painted the cake!"
+wait $!
+
+# The largest night can still be won after a huge line, and bytes that aren't text.
+{
+  head -c 5000000 /dev/zero | tr '\0' p
+  printf '\n\377\376\033[2J\n'
+  echo pthiwc
+} | "$PROGRAM" 12 >out
+grep -q "Pim only came through once" out
+grep -q "That isn't a command" out
+grep -q "To Wendell, who painted the cake!" out
