@@ -104,7 +104,7 @@ fn refusal_text(refusal: Refusal) -> Text {
 // Points to a flat while several orders fit. After that, each hint gives away one more turn.
 fn Game.hint(edit self) -> Text {
   if @mystery.advice() is some(flat) {
-    return "More than one order fits so far, and they disagree about what's beneath flat {flat.number()}."
+    return "Several orders still fit. They disagree about what's beneath flat {flat.number()}."
   }
 
   if @turns_hinted < @mystery.evidence.crew.size { @turns_hinted += 1 }

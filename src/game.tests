@@ -82,7 +82,7 @@ test "any line gets a reply that fits the screen, or none" (number: NightNumber,
 
 test "hints point to a flat, and then give the order away a turn at a time" {
   var game = Game.new(1)
-  expect game.say("hint").ends_with("they disagree about what's beneath flat 4.")
+  expect game.say("hint").ends_with("They disagree about what's beneath flat 4.")
   _ = game.say("scrape 4")
   expect game.say("hint") == "Only one order fits now. First came Ines."
   expect game.say("hint") == "Only one order fits now. First came Ines, then Pim."
