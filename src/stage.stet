@@ -73,7 +73,12 @@ pub fn paint(flat: Flat, order: [Painter]) -> Surface {
 }
 
 // What the curtain rises on, flat by flat.
-pub fn scenery(order: [Painter]) -> List<Picture> { Flat.all.map(flat => paint(flat, order).top) }
+pub fn scenery(order: [Painter]) -> List<Picture> {
+  claim result.size == Flat.all.size
+  claim every flat in Flat.all { result[Int(flat)] == picture_after(flat, order) }
+
+  Flat.all.map(flat => paint(flat, order).top)
+}
 
 // Who painted the cake. Returns none unless there's exactly one.
 pub fn cake_painter(order: [Painter]) -> Painter? {
