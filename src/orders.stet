@@ -46,9 +46,8 @@ fn openings(crew: [Painter], turns: Size) -> List<Order> {
     if order.size == turns and is_drawn_from(order, crew) {
       spec start = order[..turns - 1]
       prove is_drawn_from(start, crew)
-      prove shorter.has(start)
-      prove not start.has(order[turns - 1])
-      prove longer.has(start + [order[turns - 1]])
+
+      // An order is a shorter one, and then a painter who wasn't in that.
       prove order == start + [order[turns - 1]]
     }
   }

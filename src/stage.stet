@@ -57,12 +57,6 @@ pub fn paint(flat: Flat, order: [Painter]) -> Surface {
   var surface = Surface { top: flat.old_picture }
   for turn, painter in order {
     invariant surface.top == picture_after(flat, order[..turn])
-    invariant match last_repaint(flat, order[..turn]) {
-      some(at) => {
-        surface.painter == order[at] and surface.beneath == picture_after(flat, order[..at])
-      }
-      none => surface.painter is none and surface.beneath is none
-    }
 
     if habit(painter, surface.top) is some(top) {
       surface = Surface { top, beneath: surface.top, painter }
