@@ -15,3 +15,12 @@
 4. A wrong answer plays out by the same rules as the right one, and only the right one wins.
 5. Every night has a carousel, a brass band and one cake that several painters could have made, and
    the toast goes to the one who did.
+
+## Other rules
+- The true order wins even before the scrapes have proved it, and the ending says that it was early.
+- A wrong order is told why: which flats differ, which scrape rules it out, or that it fits so far.
+- Each night allows one scrape more than a perfect player might need.
+- Scraping a flat again repeats what was found, and costs nothing.
+- The crew is always listed alphabetically, which is never the answer.
+- The game ends with code 0 at the toast, on `quit` or when the input ends. Only the toast and the
+  hints give the answer away.
