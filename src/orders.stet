@@ -5,8 +5,7 @@ pub type Order = List<Painter>
 
 // Whether these are painters from the crew, with nobody twice.
 pub spec fn is_drawn_from(order: [Painter], crew: [Painter]) -> Bool {
-  (every i in 0..order.size { crew.has(order[i]) })
-    and every i in 0..order.size, j in 0..i { order[i] != order[j] }
+  (every i in 0..order.size { crew.has(order[i]) }) and has_no_repeats(order)
 }
 
 // Whether the whole crew comes through, once each.
@@ -14,11 +13,19 @@ pub spec fn is_order_of(order: [Painter], crew: [Painter]) -> Bool {
   order.size == crew.size and is_drawn_from(order, crew)
 }
 
+pub spec fn has_no_repeats<T: Exact + Equal>(items: [T]) -> Bool {
+  every i in 0..items.size, j in 0..i { items[i] != items[j] }
+}
+
 pub fn all_orders(crew: [Painter]) -> List<Order> {
   // No order is overlooked.
   claim every order: Order {
     if is_order_of(order, crew) { result.has(order) }
   }
+
+  // Nothing else is listed, and nothing twice, so the list's size is a count of orders.
+  claim every order in result { is_order_of(order, crew) }
+  claim if has_no_repeats(crew) { has_no_repeats(result) }
 
   openings(crew, crew.size)
 }
@@ -29,6 +36,9 @@ fn openings(crew: [Painter], turns: Size) -> List<Order> {
     if order.size == turns and is_drawn_from(order, crew) { result.has(order) }
   }
 
+  claim every order in result { order.size == turns and is_drawn_from(order, crew) }
+  claim if has_no_repeats(crew) { has_no_repeats(result) }
+
   if turns == 0 { return [[]] }
   shorter = openings(crew, turns - 1)
   var longer = List<Order>()
@@ -36,6 +46,12 @@ fn openings(crew: [Painter], turns: Size) -> List<Order> {
     invariant every done in shorter[..at], painter in crew {
       done.has(painter) or longer.has(done + [painter])
     }
+
+    invariant every order in longer {
+      order.size == turns and is_drawn_from(order, crew) and shorter[..at].has(order[..turns - 1])
+    }
+
+    invariant if has_no_repeats(crew) { has_no_repeats(longer) }
 
     longer.append(continuations(opening, crew))
   }
@@ -58,6 +74,14 @@ fn openings(crew: [Painter], turns: Size) -> List<Order> {
 // Every way to fill one more turn.
 fn continuations(opening: Order, crew: [Painter]) -> List<Order> {
   claim every painter in crew { opening.has(painter) or result.has(opening + [painter]) }
+  claim every order in result {
+    order.size == opening.size + 1
+      and order[..opening.size] == opening
+      and crew.has(order[opening.size])
+      and not opening.has(order[opening.size])
+  }
+
+  claim if has_no_repeats(crew) { has_no_repeats(result) }
 
   crew.filter(painter => not opening.has(painter)).map(painter => opening + [painter])
 }
