@@ -1,7 +1,7 @@
 // One night's case: the true order, and what the player has learned of it.
 import ./crew { Painter, Picture }
 import ./deduction { are_enough, best_scrape, can_settle, can_settle_after, leaves_enough, narrow }
-import ./orders { Order, all_orders, is_order_of }
+import ./orders { Order, all_orders, has_no_repeats, is_order_of }
 import ./stage { Flat, paint, scenery }
 
 // `beneath` is none if the flat has only ever had one coat.
@@ -15,20 +15,37 @@ spec fn fits(order: [Painter], evidence: Evidence) -> Bool {
     and every seen in evidence.scrapes { paint(seen.flat, order).beneath == seen.beneath }
 }
 
+// Whether a player who had seen this evidence would have to allow for this order.
+pub spec fn is_possible(order: [Painter], evidence: Evidence) -> Bool {
+  is_order_of(order, evidence.crew) and fits(order, evidence)
+}
+
 pub type Mystery {
   answer: Order,
   pub readonly evidence: Evidence,
   pub readonly scrapes_left: Size,
   suspects: List<Order>,
 }
-  // Nothing that the player has seen is a lie.
-  claim @suspects.has(@answer) and every order in @suspects { fits(order, @evidence) }
+  // The crew that's shown is the painters who came, and its order gives nothing away.
+  claim every painter: Painter { @evidence.crew.has(painter) == @answer.has(painter) }
+  claim is_alphabetical(@evidence.crew)
 
-  // No order that fits is overlooked, and the scrapes that are left can tell them all apart.
+  // Nothing that the player has seen is a lie.
+  claim is_possible(@answer, @evidence)
+
+  // The suspects are just the orders of that crew that fit, once each.
+  claim @suspects.has(@answer) and every order in @suspects { is_possible(order, @evidence) }
   claim every order: Order {
-    if is_order_of(order, @evidence.crew) and fits(order, @evidence) { @suspects.has(order) }
+    if is_possible(order, @evidence) { @suspects.has(order) }
   }
+  claim has_no_repeats(@suspects)
+
+  // The scrapes that are left can tell them all apart.
   claim are_enough(@scrapes_left, @suspects)
+
+spec fn is_alphabetical(crew: [Painter]) -> Bool {
+  every i in 0..crew.size, j in 0..i { Int(crew[j]) < Int(crew[i]) }
+}
 
 // The player is never left to guess between two orders with no scrapes to spend.
 pub proof fn no_guess_is_needed(mystery: Mystery, order: Order) {
@@ -42,9 +59,16 @@ pub type Unfair = painter_repeats | too_few_scrapes
 
 pub fn Mystery.open(answer: Order, scrapes: Size) -> Mystery {
   claim if succeeds { result.answer == answer and result.scrapes_left == scrapes }
+  claim if succeeds { result.evidence.scrapes.is_empty() }
+  claim (fails :painter_repeats) == not has_no_repeats(answer)
 
   // The crew is listed alphabetically, so that the list gives nothing away.
   crew = Painter.all.filter(painter => answer.has(painter))
+  prove if has_no_repeats(answer) { is_order_of(answer, crew) } by {
+    pigeonhole(answer, painter => painter, crew)
+    pigeonhole(crew, painter => painter, answer)
+  }
+
   evidence = Evidence { crew, scenery: scenery(answer), scrapes: [] }
   suspects = all_orders(crew).filter(order => scenery(order) == evidence.scenery)
   if not suspects.has(answer) { fail Unfair.painter_repeats }
@@ -77,6 +101,7 @@ pub fn Mystery.scrape(edit self, flat: Flat) -> Scrape {
   claim fails == ((old self).refusal(flat) is not none)
   claim if fails { identical(self, old self) }
   claim @answer == old @answer
+  claim @evidence.crew == old @evidence.crew and @evidence.scenery == old @evidence.scenery
   claim if succeeds {
     result.flat == flat
       and result.beneath == paint(flat, @answer).beneath
@@ -94,13 +119,26 @@ pub fn Mystery.scrape(edit self, flat: Flat) -> Scrape {
 }
 
 // Whether only one order fits the evidence.
-pub fn Mystery.is_settled(self) -> Bool { @suspects.size == 1 }
+pub fn Mystery.is_settled(self) -> Bool {
+  claim result == every order: Order {
+    if is_possible(order, @evidence) { order == @answer }
+  }
+
+  @suspects.size == 1
+}
 
 // A flat that's worth scraping, or none if the case is settled.
 pub fn Mystery.advice(self) -> Flat? {
   // Until the case is settled, there's always a scrape that won't be refused.
   claim (result is none) == @is_settled()
   claim if result is some(flat) { @refusal(flat) is none }
+
+  // Whatever the truth is, that scrape rules out an order that fits so far.
+  claim if result is some(flat) {
+    any order: Order {
+      is_possible(order, @evidence) and paint(flat, order).beneath != paint(flat, @answer).beneath
+    }
+  }
 
   if @is_settled() { none } else { best_scrape(@suspects, @scrapes_left) }
 }

@@ -70,6 +70,13 @@ test "every night has a carousel, a band and one cake that several could have pa
   expect fitting_orders(evidence).any(order => cake_painters(order) != [painter])
 }
 
+test "the crew is listed alphabetically, which is never the answer" {
+  night = all[each(0..all.size)]
+  crew = Mystery.open(night.order, night.scrapes).evidence.crew
+  expect crew == night.order.sorted_by(painter => painter.title)
+  expect crew != night.order
+}
+
 test "every night has exactly one scrape to spare" {
   night = all[each(0..all.size)]
   _ = Mystery.open(night.order, night.scrapes - 1)
