@@ -74,8 +74,19 @@ pub fn scenery(order: [Painter]) -> List<Picture> {
   Flat.all.map(flat => paint(flat, order).top)
 }
 
+// Whether this painter was the last to repaint a flat that ended as a cake.
+pub spec fn made_a_cake(painter: Painter, order: [Painter]) -> Bool {
+  any flat in Flat.all {
+    picture_after(flat, order) == :cake
+      and last_repaint(flat, order) is some(turn)
+      and order[turn] == painter
+  }
+}
+
 // Who painted the cake. Returns none unless there's exactly one.
 pub fn cake_painter(order: [Painter]) -> Painter? {
+  claim (result is not none) == (Flat.all.count(flat => picture_after(flat, order) == :cake) == 1)
+  claim if result is some(painter) { made_a_cake(painter, order) }
   claim if result is some(painter) {
     every flat in Flat.all {
       if paint(flat, order).top == :cake { paint(flat, order).painter == painter }
