@@ -23,6 +23,9 @@ pub spec fn are_enough(scrapes: Int, suspects: [Order]) -> Bool {
 
 // Whether the suspects disagree about what's beneath this flat.
 pub fn is_telling(flat: Flat, suspects: [Order]) -> Bool {
+  claim result
+    == any a in suspects, b in suspects { paint(flat, a).beneath != paint(flat, b).beneath }
+
   suspects.any(order => paint(flat, order).beneath != paint(flat, suspects[0]).beneath)
 }
 

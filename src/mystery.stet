@@ -78,10 +78,26 @@ pub fn Mystery.open(answer: Order, scrapes: Size) -> Mystery {
 }
 
 pub fn Evidence.scrape_of(self, flat: Flat) -> Scrape? {
+  claim (result is none) == every seen in @scrapes { seen.flat != flat }
+  claim if result is some(seen) { seen.flat == flat and @scrapes.has(seen) }
+
   @scrapes.first_where(seen => seen.flat == flat)
 }
 
 pub type Refusal = already_scraped(Scrape) | none_left | too_few_would_be_left
+
+// Whether what the player is told, when this flat is refused, is true.
+pub spec fn Mystery.is_true_refusal(self, reason: Refusal, flat: Flat) -> Bool {
+  match reason {
+    :already_scraped(seen) => seen.flat == flat
+      and @evidence.scrapes.has(seen)
+      and seen.beneath == paint(flat, @answer).beneath
+    :none_left => @scrapes_left == 0 and @is_settled()
+    :too_few_would_be_left => @scrapes_left > 0
+      and not @is_settled()
+      and not leaves_enough(flat, @suspects, @scrapes_left - 1)
+  }
+}
 
 // This never looks at the answer, so a refusal tells the player nothing that they couldn't work
 // out.
@@ -90,6 +106,7 @@ fn Mystery.refusal(self, flat: Flat) -> Refusal? {
     == (@evidence.scrape_of(flat) is none
       and @scrapes_left > 0
       and leaves_enough(flat, @suspects, @scrapes_left - 1))
+  claim if result is some(reason) { @is_true_refusal(reason, flat) }
 
   if @evidence.scrape_of(flat) is some(seen) { return :already_scraped(seen) }
   if @scrapes_left == 0 { return :none_left }
@@ -100,6 +117,7 @@ fn Mystery.refusal(self, flat: Flat) -> Refusal? {
 pub fn Mystery.scrape(edit self, flat: Flat) -> Scrape {
   claim fails == ((old self).refusal(flat) is not none)
   claim if fails { identical(self, old self) }
+  claim if fails reason { @is_true_refusal(reason, flat) }
   claim @answer == old @answer
   claim @evidence.crew == old @evidence.crew and @evidence.scenery == old @evidence.scenery
   claim if succeeds {
@@ -143,7 +161,11 @@ pub fn Mystery.advice(self) -> Flat? {
   if @is_settled() { none } else { best_scrape(@suspects, @scrapes_left) }
 }
 
-pub fn Mystery.first_turns(self, turns: Size) -> [Painter] { @answer.first_items(turns) }
+pub fn Mystery.first_turns(self, turns: Size) -> [Painter] {
+  claim result == @answer[..min(turns, @evidence.crew.size)]
+
+  @answer.first_items(turns)
+}
 
 pub type Verdict =
   | right
@@ -156,8 +178,14 @@ pub fn Mystery.judge(self, order: Order) -> Verdict {
   claim match result {
     :right | :lookalike => fits(order, @evidence)
     :other_scenery => scenery(order) != @evidence.scenery
-    :against(seen) =>
-      @evidence.scrapes.has(seen) and paint(seen.flat, order).beneath != seen.beneath
+    :against(seen) => scenery(order) == @evidence.scenery
+      and @evidence.scrapes.has(seen)
+      and paint(seen.flat, order).beneath != seen.beneath
+  }
+
+  // A player who's told to scrape a flat can still do so.
+  claim if result is :lookalike and is_order_of(order, @evidence.crew) {
+    not @is_settled() and @scrapes_left > 0
   }
 
   if scenery(order) != @evidence.scenery { return :other_scenery }
