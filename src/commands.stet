@@ -1,7 +1,7 @@
 // Reads a line that the player typed.
 import ./crew { Painter, Picture }
 import ./mystery { Evidence }
-import ./orders { Order }
+import ./orders { Order, has_no_repeats, is_drawn_from, is_order_of }
 import ./stage { Flat }
 
 pub type Command = scrape(Flat) | answer(Order) | look | hint | help | quit
@@ -20,6 +20,11 @@ const fillers: List<Text> = ["and", "flat", "the", "then"]
 
 // Returns none if the line has no words that matter.
 pub fn parse(line: Str, evidence: Evidence) -> Command? {
+  // Only an order of the whole crew is ever played out and judged.
+  claim if succeeds and has_no_repeats(evidence.crew) and result is some(:answer(order)) {
+    is_order_of(order, evidence.crew)
+  }
+
   lower = line.lower_ascii()
   words = lower.split_in(separators).filter(word => not word.is_empty() and not fillers.has(word))
   match words {
@@ -56,10 +61,16 @@ fn is_called(picture: Picture, name: Str) -> Bool {
 }
 
 fn parse_order(words: [Str], crew: [Painter]) -> Order {
+  claim if succeeds and has_no_repeats(crew) { is_order_of(result, crew) }
+
   var order = Order()
   for word in words {
+    invariant is_drawn_from(order, crew)
+
     painters = painters_in(word) else fail Mistake.unknown_painter
     for painter in painters {
+      invariant is_drawn_from(order, crew)
+
       if not crew.has(painter) { fail Mistake.not_on_shift(painter) }
       if order.has(painter) { fail Mistake.named_twice(painter) }
       order.push(painter)
@@ -68,6 +79,12 @@ fn parse_order(words: [Str], crew: [Painter]) -> Order {
 
   missing = crew.filter(painter => not order.has(painter))
   if not missing.is_empty() { fail Mistake.left_out(missing) }
+
+  prove if has_no_repeats(crew) { order.size == crew.size } by {
+    pigeonhole(order, painter => painter, crew)
+    pigeonhole(crew, painter => painter, order)
+  }
+
   order
 }
 

@@ -1,3 +1,6 @@
+import ./nights
+import ./orders { all_orders }
+
 fn parsed(line: Str) -> Command? {
   parse(line, Evidence {
     crew: [:cosmo, :hattie, :ines, :pim],
@@ -8,6 +11,8 @@ fn parsed(line: Str) -> Command? {
 
 expect parsed(" \t") is none
 expect parsed("LOOK") == :look
+expect parsed("help") == :help
+expect parsed(each("quit", "exit")) == :quit
 expect parsed("hint") == :hint
 expect parsed("?") == :help
 expect parsed("q") == :quit
@@ -50,5 +55,16 @@ test "an answer is accepted just when it has the whole crew" {
     expect parsed(line) == :answer(typed)
   } else {
     expect parsed(line) fails :not_on_shift(_) | :named_twice(_)
+  }
+}
+
+// A run of initials could spell a command or a word that's skipped.
+test "every order of every night can be typed as initials" {
+  crew = nights.all[each(0..nights.all.size)].order
+  evidence = Evidence { crew, scenery: stage.scenery(crew), scrapes: [] }
+  for order in all_orders(crew) {
+    initials = order.map(painter => painter.title.first_bytes(1))
+    expect parse(initials.join(""), evidence) == :answer(order)
+    expect parse(initials.join(" "), evidence) == :answer(order)
   }
 }
