@@ -1,14 +1,20 @@
 // Tells the dream that an order makes. Each flat keeps its part in the exam, whatever it now shows.
 import ./crew { Painter, Picture }
-import ./stage { Flat, paint, scenery }
+import ./stage { Flat, paint, picture_after, scenery }
 
 // Returns a couplet for each flat, and a line for waking up.
 pub fn tell(order: [Painter]) -> List<Text> {
+  claim result.size == Flat.all.size + 1
+  claim every flat in Flat.all { result[Int(flat)] == scene(flat, picture_after(flat, order)) }
+  claim result[Flat.all.size] == waking(Flat.all.count(flat => picture_after(flat, order) == :cake))
+
   scenes = Flat.all.map(flat => scene(flat, paint(flat, order).top))
   scenes + [waking(scenery(order).count(picture => picture == :cake))]
 }
 
 fn scene(flat: Flat, picture: Picture) -> Text {
+  claim result.contains(picture.with_article)
+
   thing = picture.with_article
   opening = match flat {
     :desk => "The sleeper sits down at {thing}."

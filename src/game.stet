@@ -6,7 +6,7 @@ import ./crew { Painter }
 import ./dream
 import ./mystery { Mystery, Refusal, Scrape }
 import ./nights
-import ./orders { Order }
+import ./orders { Order, is_order_of }
 import ./stage { Flat, cake_painter }
 import ./story
 
@@ -114,6 +114,8 @@ fn Game.hint(edit self) -> Text {
 
 // Every answer is played out in the same way, before the player hears whether it's right.
 fn Game.answer(edit self, order: Order) -> Text {
+  proved require is_order_of(order, @mystery.evidence.crew)
+
   performance = page([
     "The crew shut their eyes and go through it again.",
     charts.replay(order),

@@ -17,7 +17,7 @@ pub fn Flat.number(self) -> Int { Int(self) + 1 }
 pub data Surface { top: Picture, beneath: Picture? = none, painter: Painter? = none }
 
 // What the flat shows once these painters have come through.
-spec fn picture_after(flat: Flat, order: [Painter]) -> Picture {
+pub spec fn picture_after(flat: Flat, order: [Painter]) -> Picture {
   last = order.last() else return flat.old_picture
   found = picture_after(flat, order[..order.size - 1])
   habit(last, found) else found
