@@ -6,8 +6,8 @@ import ./crew { Painter }
 import ./dream
 import ./mystery { Mystery, Refusal, Scrape }
 import ./nights
-import ./orders { Order, is_order_of }
-import ./stage { Flat, cake_painter }
+import ./orders { Order, has_no_repeats, is_order_of }
+import ./stage { Flat, cake_painter, made_a_cake }
 import ./story
 
 const columns = 78.0
@@ -20,8 +20,12 @@ pub type Game {
   turns_hinted: Size = 0,
   pub readonly is_over: Bool = false,
 }
+  claim @mystery.truth() == nights.all[@number - 1].order
 
 pub fn Game.new(number: NightNumber) -> Game {
+  claim result.number == number and not result.is_over and result.turns_hinted == 0
+  claim result.mystery.scrapes_left == nights.all[number - 1].scrapes
+
   night = nights.all[number - 1]
   mystery = Mystery.open(night.order, night.scrapes) catch e { panic("a night is unfair: {e}") }
   Game { number, mystery }
@@ -40,6 +44,20 @@ pub fn Game.opening(self) -> Text {
 
 // Returns none for a blank line.
 pub fn Game.respond(edit self, line: Str) -> Text? {
+  // The game ends at the true order or on quit, and only a scrape can cost one.
+  claim if commands.parse(line, old @mystery.evidence) returns some(command) {
+    @is_over
+        == (old @is_over
+          or command is :quit
+          or command is :answer(order) and order == @mystery.truth())
+      and (command is :scrape(_) or identical(@mystery, old @mystery))
+  } else {
+    identical(self, old self)
+  }
+
+  // The toast only ever goes to the painter who really made the cake.
+  claim before story.toast(painter) { made_a_cake(painter, (old @mystery).truth()) }
+
   command = commands.parse(line, @mystery.evidence) catch e { return prose(@correction(e)) }
   match try command {
     :scrape(flat) => @scrape(flat)
@@ -115,14 +133,9 @@ fn Game.hint(edit self) -> Text {
 // Every answer is played out in the same way, before the player hears whether it's right.
 fn Game.answer(edit self, order: Order) -> Text {
   proved require is_order_of(order, @mystery.evidence.crew)
+  claim result.starts_with(played_out(order))
 
-  performance = page([
-    "The crew shut their eyes and go through it again.",
-    charts.replay(order),
-    "The curtain rises.",
-    dream.tell(order).join("\n"),
-  ])
-
+  performance = played_out(order)
   objection = match @mystery.judge(order) {
     :right => {
       @is_over = true
@@ -140,6 +153,18 @@ fn Game.answer(edit self, order: Order) -> Text {
   }
 
   page([performance, prose(objection)])
+}
+
+// This isn't a method, so it can't know which order is the true one.
+fn played_out(order: Order) -> Text {
+  proved require has_no_repeats(order)
+
+  page([
+    "The crew shut their eyes and go through it again.",
+    charts.replay(order),
+    "The curtain rises.",
+    dream.tell(order).join("\n"),
+  ])
 }
 
 fn Game.differences(self, order: Order) -> Text {

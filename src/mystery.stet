@@ -43,6 +43,9 @@ pub type Mystery {
   // The scrapes that are left can tell them all apart.
   claim are_enough(@scrapes_left, @suspects)
 
+// The true order, for other modules' claims. Their code can't read it.
+pub spec fn Mystery.truth(self) -> [Painter] { @answer }
+
 spec fn is_alphabetical(crew: [Painter]) -> Bool {
   every i in 0..crew.size, j in 0..i { Int(crew[j]) < Int(crew[i]) }
 }
