@@ -4,10 +4,10 @@ import ./charts
 import ./commands { Mistake }
 import ./crew { Painter }
 import ./dream
-import ./mystery { Mystery, Refusal, Scrape }
+import ./mystery { Mystery, Refusal, Scrape, is_possible }
 import ./nights
 import ./orders { Order, has_no_repeats, is_order_of }
-import ./stage { Flat, cake_painter, made_a_cake }
+import ./stage { Flat, cake_painter, made_a_cake, paint, picture_after }
 import ./story
 
 const columns = 78.0
@@ -21,6 +21,7 @@ pub type Game {
   pub readonly is_over: Bool = false,
 }
   claim @mystery.truth() == nights.all[@number - 1].order
+  claim @turns_hinted <= @mystery.truth().size
 
 pub fn Game.new(number: NightNumber) -> Game {
   claim result.number == number and not result.is_over and result.turns_hinted == 0
@@ -121,6 +122,16 @@ fn refusal_text(refusal: Refusal) -> Text {
 
 // Points to a flat while several orders fit. After that, each hint gives away one more turn.
 fn Game.hint(edit self) -> Text {
+  claim if @mystery.is_settled() {
+    first = @mystery.truth()[..@turns_hinted]
+    @turns_hinted == min(old @turns_hinted + 1, @mystery.truth().size)
+      and result.ends_with("First came {first.map(painter => painter.title).join(", then ")}.")
+  } else {
+    @turns_hinted == old @turns_hinted
+      and @mystery.advice() is some(flat)
+      and result.ends_with("beneath flat {1 + Int(flat)}.")
+  }
+
   if @mystery.advice() is some(flat) {
     return "Several orders still fit. They disagree about what's beneath flat {flat.number()}."
   }
@@ -136,23 +147,36 @@ fn Game.answer(edit self, order: Order) -> Text {
   claim result.starts_with(played_out(order))
 
   performance = played_out(order)
-  objection = match @mystery.judge(order) {
-    :right => {
-      @is_over = true
-      return page([performance, @ending(order)])
-    }
-    :other_scenery => "That isn't the dream the sleeper had. {@differences(order)}"
+  if @objection(order) is some(objection) { return page([performance, prose(objection)]) }
+
+  @is_over = true
+  page([performance, @ending(order)])
+}
+
+// Why the order is wrong, or none if it's right.
+fn Game.objection(self, order: Order) -> Text? {
+  claim (result is none) == (order == @mystery.truth())
+
+  // If a scrape rules the order out, the player is told what's really beneath that flat.
+  claim if @mystery.judge(order) is :against(seen) {
+    real = paint(seen.flat, @mystery.truth()).beneath?.with_article else "bare canvas"
+    result is some(text) and text.contains("found {real} beneath flat {1 + Int(seen.flat)},")
+  }
+
+  match @mystery.judge(order) {
+    :right => none
+    :other_scenery =>
+      "That isn't the dream the sleeper had. The real one had {listed(@differences(order))}."
     :against(seen) => """
-      It's the right dream with the wrong paint underneath. You found {found(seen)} beneath flat
-      {seen.flat.number()}, and this order doesn't leave that there.
+      It's the right dream with the wrong paint underneath.
+      You found {found(seen)} beneath flat {seen.flat.number()},
+      and this order doesn't leave that there.
       """
     :lookalike => """
       It's the right dream, and fits all you've seen so far, but so does another order, and that's
       the one they came in. The difference is under the paint, so scrape a flat.
       """
   }
-
-  page([performance, prose(objection)])
 }
 
 // This isn't a method, so it can't know which order is the true one.
@@ -167,11 +191,18 @@ fn played_out(order: Order) -> Text {
   ])
 }
 
-fn Game.differences(self, order: Order) -> Text {
+// What was really on each flat that this order gets wrong.
+fn Game.differences(self, order: Order) -> List<Text> {
+  spec truth = @mystery.truth()
+  claim result
+    == Flat.all
+      .filter(flat => picture_after(flat, order) != picture_after(flat, truth))
+      .map(flat => "{picture_after(flat, truth).with_article} on flat {1 + Int(flat)}")
+
   made = stage.scenery(order)
   real = @mystery.evidence.scenery
   wrong = Flat.all.filter(flat => made[Int(flat)] != real[Int(flat)])
-  "The real one had {listed(wrong.map(flat => "{real[Int(flat)].with_article} on flat {flat.number()}"))}."
+  wrong.map(flat => "{real[Int(flat)].with_article} on flat {flat.number()}")
 }
 
 fn Game.ending(self, order: Order) -> Text {

@@ -164,7 +164,9 @@ pub fn Mystery.advice(self) -> Flat? {
   if @is_settled() { none } else { best_scrape(@suspects, @scrapes_left) }
 }
 
+// This gives the answer away, so it's only for a player who could already work it out.
 pub fn Mystery.first_turns(self, turns: Size) -> [Painter] {
+  proved require @is_settled()
   claim result == @answer[..min(turns, @evidence.crew.size)]
 
   @answer.first_items(turns)
