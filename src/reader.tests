@@ -1,0 +1,113 @@
+// A plain model of a player, who knows only what has been printed. It works on words, and shares
+// no code or table with the game.
+
+pub data Habit { painter: Text, from: Text, to: Text }
+
+pub data Board {
+  crew: List<Text>,
+  habits: List<Habit>,
+  old_scenery: List<Text>,
+  new_scenery: List<Text>,
+  scrapes: Int,
+}
+
+// What an order does. `turns` has a row for each painter, and the rest an item for each flat.
+pub data Outcome {
+  order: List<Text>,
+  turns: List<List<Text>> = [],
+  scenery: List<Text>,
+  beneath: List<Text>,
+  painters: List<Text>,
+}
+
+pub fn paragraphs(text: Str) -> List<Text> { text.split_text("\n\n").map(part => "{part}") }
+
+pub fn unwrapped(text: Str) -> Text { text.words().list().join(" ") }
+
+pub fn with_article(noun: Str) -> Text {
+  if "aeiou".has(noun[0]) { "an {noun}" } else { "a {noun}" }
+}
+
+// The cells of the table that's under this heading.
+fn table_under(heading: Str, page: Str) -> List<List<Text>> {
+  [paragraph] = paragraphs(page).filter(part => part.starts_with(heading))
+    else panic("there isn't one table under {heading}")
+  paragraph.lines()[1..].map(line => {
+    line.split_text("  ").filter(cell => not cell.is_blank()).map(cell => "{cell.trim()}")
+  })
+}
+
+// Each column is as wide as its widest cell, and has two spaces before it.
+pub fn laid_out(rows: [List<Text>]) -> Text {
+  var widths = List.filled(rows.map(row => row.size).max() else 0, 0)
+  for row in rows {
+    for at, cell in row { widths[at] = max(widths[at], cell.size) }
+  }
+
+  var lines = List<Text>()
+  for row in rows {
+    var line = ""
+    for at, cell in row { line.add("  {cell.pad_end(widths[at])}") }
+    lines.push(line.trim_end())
+  }
+
+  lines.join("\n")
+}
+
+pub fn labeled(label: Str, cells: [Text]) -> List<Text> { ["{label}"] + cells }
+
+pub fn read_board(page: Str) -> Board {
+  var crew = List<Text>(), habits = List<Habit>()
+  for row in table_under("Habits", page) {
+    crew.push(row[0])
+    for cell in row[1..] {
+      (from, some(to)) = cell.cut_text(" > ") else panic("{cell} isn't a habit")
+      habits.push(Habit { painter: row[0], from, to })
+    }
+  }
+
+  [_, before, _, after] = table_under("Scenery", page) else panic("the scenery needs four rows")
+  count = page.cut_text("You have ").1 else panic("the scrapes aren't counted")
+  scrapes = count.cut(' ').0.to_int() else panic("the count of scrapes isn't a number")
+  Board { crew, habits, old_scenery: before[1..], new_scenery: after[1..], scrapes }
+}
+
+pub fn Board.outcome(self, order: [Text]) -> Outcome {
+  var outcome = Outcome {
+    order,
+    scenery: @old_scenery,
+    beneath: List.filled(5, "canvas"),
+    painters: List.filled(5, "nobody"),
+  }
+
+  for painter in order {
+    var coats: List<Text> = List.filled(5, ".")
+    for flat in 0..5 {
+      found = copy outcome.scenery[flat]
+      habit =
+        @habits.first_where(habit => habit.painter == painter and habit.from == found) else continue
+      coats[flat] = habit.to
+      outcome.scenery[flat] = habit.to
+      outcome.beneath[flat] = found
+      outcome.painters[flat] = painter
+    }
+
+    outcome.turns.push(labeled(painter, coats))
+  }
+
+  outcome
+}
+
+pub fn Board.every_outcome(self) -> List<Outcome> {
+  permutations(@crew).map(order => @outcome(order))
+}
+
+fn permutations(names: [Text]) -> List<List<Text>> {
+  first = names.first() else return [[]]
+  var found = List<List<Text>>()
+  for rest in permutations(names[1..]) {
+    for at in 0..=rest.size { found.push(rest[..at] + [first] + rest[at..]) }
+  }
+
+  found
+}

@@ -1,0 +1,129 @@
+// Plays every night, and compares what's printed with what a reader works out from the opening.
+import ./crew { Picture, habit }
+import ./game { Game }
+import ./nights
+import ./reader { Board, Habit, Outcome, labeled, laid_out, paragraphs, unwrapped, with_article }
+
+// A game in progress, beside what its player should have seen.
+data Sitting {
+  game: Game,
+  board: Board,
+  truth: Outcome,
+  fitting: List<Outcome>,
+  scraped: List<Int> = [],
+}
+
+fn sit_down(number: Int) -> Sitting {
+  game = Game.new(number)
+  board = reader.read_board(game.opening())
+  truth = board.outcome(nights.all[number - 1].order.map(painter => "{painter.title}"))
+  fitting = board.every_outcome().filter(outcome => outcome.scenery == board.new_scenery)
+  Sitting { game, board, truth, fitting }
+}
+
+// Returns the paragraphs of the reply.
+fn say(edit game: Game, line: Str) -> List<Text> {
+  reply = game.respond(line) else panic("there was no reply")
+  expect reply.lines().all(row => row.size <= 78)
+  paragraphs(reply)
+}
+
+const scenes: List<Text> = [
+  "The sleeper sits down at _.",
+  "High on the wall, _ counts off the minutes.",
+  "The questions are chalked on _.",
+  "The sleeper turns over _ and begins.",
+  "Down the aisle comes _, looking for cheats.",
+]
+
+// Each flat has a line that says what it shows, and an indented one if it was repainted.
+fn check_dream(dream: Str, outcome: Outcome) {
+  var expected = List<Text>()
+  for flat, scene in scenes {
+    expected.push(scene.replace("_", with_article(outcome.scenery[flat])))
+    if outcome.painters[flat] != "nobody" { expected.push("(mishap)") }
+  }
+
+  expected.push(match outcome.scenery.count(noun => noun == "cake") {
+    0 => "There is no cake. The sleeper wakes with a feeling that someone forgot."
+    1 => "Then everybody sings, and the sleeper wakes with crumbs on the pillow."
+    cakes => "With {cakes} cakes to blow out, the sleeper wakes {cakes} years older."
+  })
+
+  expect dream.lines().map(line => if line.starts_with("    ") { "(mishap)" } else { "{line}" })
+    == expected
+}
+
+fn Sitting.objection(self, guess: Outcome) -> Text {
+  wrong = [0, 1, 2, 3, 4].filter(flat => guess.scenery[flat] != @truth.scenery[flat])
+  if not wrong.is_empty() {
+    var text = "That isn't the dream the sleeper had. The real one had"
+    for at, flat in wrong {
+      joiner = if at == 0 { "" } else if at == wrong.size - 1 { " and" } else { "," }
+      text.add("{joiner} {with_article(@truth.scenery[flat])} on flat {flat + 1}")
+    }
+
+    return "{text}."
+  }
+
+  if @scraped.first_where(flat => guess.beneath[flat] != @truth.beneath[flat]) is some(flat) {
+    return "It's the right dream with the wrong paint underneath. You found "
+      + "{with_article(@truth.beneath[flat])} beneath flat {flat + 1}, and this order doesn't leave that there."
+  }
+
+  "It's the right dream, and fits all you've seen so far, but so does another order, and that's "
+    + "the one they came in. The difference is under the paint, so scrape a flat."
+}
+
+fn Sitting.check_answer(self, guess: Outcome) {
+  var game = copy @game
+  reply = say(edit game, guess.order.join(" "))
+  replay = [labeled("Old", @board.old_scenery)] + guess.turns + [labeled("Result", guess.scenery)]
+  expect reply[0] == "The crew shut their eyes and go through it again."
+  expect reply[1] == laid_out(replay)
+  expect reply[2] == "The curtain rises."
+  check_dream(reply[3], guess)
+
+  expect game.is_over == (guess.order == @truth.order)
+  ending = reply[4..].map(paragraph => unwrapped(paragraph))
+  if game.is_over { @check_toast(ending) } else { expect ending == [@objection(guess)] }
+}
+
+fn Sitting.check_toast(self, ending: [Text]) {
+  luck = if @fitting.size > 1 { " You named it before your scrapes had proved it." } else { "" }
+  expect ending[0] == "That's the dream, and that's the order!{luck}"
+
+  baker = @truth.painters[@truth.scenery.find("cake") else panic("there's no cake")]
+  expect ending[2].starts_with("\"To {baker}, who painted the cake!")
+  expect ending[3].starts_with("{baker} ")
+}
+
+test "the opening shows the painters who came, all of their habits, and the scenery they made" {
+  number = each(1..=nights.all.size)
+  night = nights.all[number - 1]
+  sitting = sit_down(number)
+  board = sitting.board
+  expect board.crew == sitting.truth.order.sorted()
+  expect board.old_scenery == ["desk", "clock", "blackboard", "exam paper", "examiner"]
+  expect board.new_scenery == sitting.truth.scenery
+  expect board.scrapes == night.scrapes
+
+  var habits = List<Habit>()
+  for painter in night.order.sorted_by(painter => painter.title) {
+    for from in Picture.all {
+      to = habit(painter, from) else continue
+      habits.push(Habit { painter: painter.title, from: from.noun, to: to.noun })
+    }
+  }
+
+  expect board.habits == habits
+
+  roll_call = unwrapped(paragraphs(sitting.game.opening())[2]).trim_prefix("On shift tonight: ")
+  expect roll_call.split_text("; ").map(entry => "{entry.cut(',').0}") == board.crew
+}
+
+test "every order plays out by the printed habits, and is told just why it's wrong" {
+  set_time_limit(120s)
+  sitting = sit_down(each(1..=nights.all.size))
+  for guess in sitting.board.every_outcome() { sitting.check_answer(guess) }
+}
