@@ -1,6 +1,9 @@
 // A plain model of a player, who knows only what has been printed. It works on words, and shares
 // no code or table with the game.
 
+// The player's number for a flat is one more.
+pub const flats: List<Int> = [0, 1, 2, 3, 4]
+
 pub data Habit { painter: Text, from: Text, to: Text }
 
 pub data Board {
@@ -76,13 +79,13 @@ pub fn Board.outcome(self, order: [Text]) -> Outcome {
   var outcome = Outcome {
     order,
     scenery: @old_scenery,
-    beneath: List.filled(5, "canvas"),
-    painters: List.filled(5, "nobody"),
+    beneath: List.filled(flats.size, "canvas"),
+    painters: List.filled(flats.size, "nobody"),
   }
 
   for painter in order {
-    var coats: List<Text> = List.filled(5, ".")
-    for flat in 0..5 {
+    var coats: List<Text> = List.filled(flats.size, ".")
+    for flat in flats {
       found = copy outcome.scenery[flat]
       habit =
         @habits.first_where(habit => habit.painter == painter and habit.from == found) else continue
@@ -110,4 +113,12 @@ fn permutations(names: [Text]) -> List<List<Text>> {
   }
 
   found
+}
+
+// Whether these scrapes, beginning with this flat, can leave one order whichever is true.
+pub fn can_finish_from(flat: Int, fitting: [Outcome], scrapes: Int) -> Bool {
+  scrapes > 0 and fitting.all(truth => {
+    left = fitting.filter(other => other.beneath[flat] == truth.beneath[flat])
+    left.size == 1 or flats.any(next => can_finish_from(next, left, scrapes - 1))
+  })
 }

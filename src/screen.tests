@@ -2,7 +2,9 @@
 import ./crew { Picture, habit }
 import ./game { Game }
 import ./nights
-import ./reader { Board, Habit, Outcome, labeled, laid_out, paragraphs, unwrapped, with_article }
+import ./reader {
+  Board, Habit, Outcome, flats, labeled, laid_out, paragraphs, unwrapped, with_article,
+}
 
 // A game in progress, beside what its player should have seen.
 data Sitting {
@@ -55,7 +57,7 @@ fn check_dream(dream: Str, outcome: Outcome) {
 }
 
 fn Sitting.objection(self, guess: Outcome) -> Text {
-  wrong = [0, 1, 2, 3, 4].filter(flat => guess.scenery[flat] != @truth.scenery[flat])
+  wrong = flats.filter(flat => guess.scenery[flat] != @truth.scenery[flat])
   if not wrong.is_empty() {
     var text = "That isn't the dream the sleeper had. The real one had"
     for at, flat in wrong {
@@ -98,6 +100,100 @@ fn Sitting.check_toast(self, ending: [Text]) {
   expect ending[3].starts_with("{baker} ")
 }
 
+fn Sitting.scenery_table(self) -> Text {
+  beneath: List<Text> =
+    flats.map(flat => if @scraped.has(flat) { @truth.beneath[flat] } else { "?" })
+  laid_out([
+    ["Flat", "1", "2", "3", "4", "5"],
+    labeled("Old", @board.old_scenery),
+    labeled("Beneath", beneath),
+    labeled("New", @truth.scenery),
+  ])
+}
+
+fn Sitting.scrapes_left(self) -> Int { @board.scrapes - @scraped.size }
+
+fn Sitting.scrapes_line(self) -> Text {
+  if @scrapes_left() == 1 {
+    "You have 1 scrape left."
+  } else {
+    "You have {@scrapes_left()} scrapes left."
+  }
+}
+
+fn Sitting.check_look(self) {
+  var game = copy @game
+  habits = paragraphs(game.opening())[4]
+  expect say(edit game, "look") == [habits, "Scenery\n{@scenery_table()}", @scrapes_line()]
+}
+
+// Whether a scrape is allowed depends on what fits, and not on the truth, so it gives nothing away.
+fn Sitting.may_scrape(self, flat: Int) -> Bool {
+  not @scraped.has(flat) and reader.can_finish_from(flat, @fitting, @scrapes_left())
+}
+
+fn Sitting.check_hints(self) {
+  var game = copy @game
+  if @fitting.size > 1 {
+    useful = flats.filter(flat => {
+      @may_scrape(flat) and @fitting.any(other => other.beneath[flat] != @fitting[0].beneath[flat])
+    })
+
+    hint = say(edit game, "hint")
+    expect useful.any(flat => {
+      hint == ["Several orders still fit. They disagree about what's beneath flat {flat + 1}."]
+    })
+
+    expect say(edit game, "hint") == hint
+    return
+  }
+
+  for turns in 1..=@truth.order.size + 1 {
+    known = @truth.order.first_items(turns).join(", then ")
+    expect say(edit game, "hint").map(hint => unwrapped(hint))
+      == ["Only one order fits now. First came {known}."]
+  }
+}
+
+// Returns the sitting after the scrape, or none if it was refused.
+fn Sitting.check_scrape(self, flat: Int) -> Sitting? {
+  var next = copy self
+  reply = say(edit next.game, "scrape {flat + 1}")
+  found = with_article(@truth.beneath[flat])
+  if @may_scrape(flat) {
+    next.scraped.push(flat)
+    next.fitting.retain(other => other.beneath[flat] == @truth.beneath[flat])
+    expect unwrapped(reply[0])
+      == "You scrape a corner of the {@truth.scenery[flat]} on flat {flat + 1}, and find {found}."
+    expect reply[1..] == [next.scenery_table(), next.scrapes_line()]
+    return next
+  }
+
+  refusal: Text = if @scraped.has(flat) {
+    "You've scraped flat {flat + 1}, and found {found}."
+  } else if @scrapes_left() == 0 {
+    "You have no scrapes left, and need none: only one order fits what you've seen."
+  } else {
+    "The stage manager catches your wrist. \"Not that one, or you could run out of scrapes with "
+      + "more than one order still in the running.\" You keep the scrape."
+  }
+
+  expect reply.map(paragraph => unwrapped(paragraph)) == [refusal]
+  next.check_look()
+  none
+}
+
+// Tries every command here, and after every series of scrapes that can follow.
+fn Sitting.explore(self, guesses: [Outcome]) {
+  @check_look()
+  @check_hints()
+  for guess in guesses { @check_answer(guess) }
+
+  after = flats.filter_map(flat => @check_scrape(flat))
+  if after.is_empty() { expect @fitting == [@truth] }
+  for next in after { next.explore(guesses) }
+}
+
 test "the opening shows the painters who came, all of their habits, and the scenery they made" {
   number = each(1..=nights.all.size)
   night = nights.all[number - 1]
@@ -122,8 +218,8 @@ test "the opening shows the painters who came, all of their habits, and the scen
   expect roll_call.split_text("; ").map(entry => "{entry.cut(',').0}") == board.crew
 }
 
-test "every order plays out by the printed habits, and is told just why it's wrong" {
+test "after any scrapes, every hint, scrape and answer gets the reply that the reader expects" {
   set_time_limit(120s)
   sitting = sit_down(each(1..=nights.all.size))
-  for guess in sitting.board.every_outcome() { sitting.check_answer(guess) }
+  sitting.explore(sitting.board.every_outcome())
 }
