@@ -14,6 +14,7 @@ pub fn tell(order: [Painter]) -> List<Text> {
 
 fn scene(flat: Flat, picture: Picture) -> Text {
   claim result.contains(picture.with_article)
+  claim if mishap(flat, picture) is some(rest) { result.ends_with(rest) }
 
   thing = picture.with_article
   opening = match flat {

@@ -24,3 +24,8 @@ test "every coat that can go on a flat has its own mishap" (flat: Flat, order: L
     if habit(painter, top) is some(picture) { expect mishap(flat, picture) is not none }
   }
 }
+
+test "no two scenes have the same mishap" {
+  mishaps = Flat.all.flat_map(flat => Picture.all.filter_map(picture => mishap(flat, picture)))
+  expect Set.of(mishaps.map(text => "{text}")).size == mishaps.size
+}

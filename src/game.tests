@@ -98,3 +98,33 @@ test "following the hints wins every night" {
   order = game.say("hint").cut_text("First came ").1 else panic("no order was hinted")
   expect game.say(order).contains("that's the order! The stage manager")
 }
+
+test "a flat goes by either of its pictures, unless another flat shows the same one" {
+  start = Game.new(each(1..=nights.all.size))
+  scenery = start.mystery.evidence.scenery
+  for flat in Flat.all {
+    var by_number = copy start, by_old = copy start, by_new = copy start
+    reply = by_number.say("scrape {flat.number()}")
+    expect by_old.say("scrape {flat.old_picture.noun}") == reply
+
+    shown = scenery[Int(flat)]
+    if scenery.count(picture => picture == shown) == 1 {
+      expect by_new.say("scrape {shown.noun}") == reply
+    } else {
+      expect by_new.say("scrape {shown.noun}")
+        == "More than one flat shows a {shown.noun}. Give its number."
+      expect by_new == start
+    }
+  }
+}
+
+// No night leaves a flat unpainted, but a new one could.
+expect found(Scrape { flat: :desk, beneath: none }) == "bare canvas"
+
+test "help repeats the rules and the instructions, whose example is read as an order" {
+  var game = Game.new(each(1..=nights.all.size))
+  opening = game.opening().split_text("\n\n").map(paragraph => "{paragraph}")
+  expect game.respond("help") == "{opening[3]}\n\n{opening[7]}"
+  expect game.say(opening[7].lines()[2]).starts_with("The crew shut their eyes")
+  expect not game.is_over
+}

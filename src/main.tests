@@ -30,3 +30,17 @@ test "a night that doesn't exist is refused" with scenarios {
     expect run_command(night) == CommandResult { exit_code: 2, stderr }
   })
 }
+
+test "each reply is printed whole and in turn, and a blank line gets none" with scenarios {
+  lines: List<Text> = ["obip", "ibpo", "", "hint", "dance", "scrape 4", "look", "hint", "ipbo"]
+  var game = Game.new(1)
+  var stdout = "{game.opening()}\n\n"
+  for line in lines {
+    if game.respond(line) is some(reply) { stdout.add("\n{reply}\n\n") }
+  }
+
+  // The last line has no line break.
+  with_game(() => {
+    expect run_command("", input: lines.join("\n")) == CommandResult { stdout }
+  })
+}

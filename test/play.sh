@@ -29,3 +29,9 @@ wait $!
 grep -q "Pim only came through once" out
 grep -q "That isn't a command" out
 grep -q "To Wendell, who painted the cake!" out
+
+# Input that can't be read is reported, and isn't taken for the end of the game.
+status=0
+"$PROGRAM" <. >out 2>errors || status=$?
+test "$status" = 1
+grep -q "^cake: " errors
