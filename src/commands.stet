@@ -1,7 +1,7 @@
 // Reads a line that the player typed.
 import ./crew { Painter, Picture }
 import ./mystery { Evidence }
-import ./orders { Order, has_no_repeats, is_drawn_from, is_order_of }
+import ./orders { Order, has_no_repeats, is_order_of }
 import ./stage { Flat }
 
 pub type Command = scrape(Flat) | answer(Order) | look | hint | help | quit
@@ -65,12 +65,8 @@ fn parse_order(words: [Str], crew: [Painter]) -> Order {
 
   var order = Order()
   for word in words {
-    invariant is_drawn_from(order, crew)
-
     painters = painters_in(word) else fail Mistake.unknown_painter
     for painter in painters {
-      invariant is_drawn_from(order, crew)
-
       if not crew.has(painter) { fail Mistake.not_on_shift(painter) }
       if order.has(painter) { fail Mistake.named_twice(painter) }
       order.push(painter)
@@ -80,6 +76,7 @@ fn parse_order(words: [Str], crew: [Painter]) -> Order {
   missing = crew.filter(painter => not order.has(painter))
   if not missing.is_empty() { fail Mistake.left_out(missing) }
 
+  // Each list has all of the other's painters, and no repeats, so neither is longer.
   prove if has_no_repeats(crew) { order.size == crew.size } by {
     pigeonhole(order, painter => painter, crew)
     pigeonhole(crew, painter => painter, order)

@@ -4,7 +4,7 @@ import ./charts
 import ./commands { Mistake }
 import ./crew { Painter }
 import ./dream
-import ./mystery { Mystery, Refusal, Scrape, is_possible }
+import ./mystery { Mystery, Refusal, Scrape }
 import ./nights
 import ./orders { Order, has_no_repeats, is_order_of }
 import ./stage { Flat, cake_painter, made_a_cake, paint, picture_after }

@@ -67,6 +67,8 @@ pub fn Mystery.open(answer: Order, scrapes: Size) -> Mystery {
 
   // The crew is listed alphabetically, so that the list gives nothing away.
   crew = Painter.all.filter(painter => answer.has(painter))
+
+  // Each list has all of the other's painters, so without repeats neither is longer.
   prove if has_no_repeats(answer) { is_order_of(answer, crew) } by {
     pigeonhole(answer, painter => painter, crew)
     pigeonhole(crew, painter => painter, answer)

@@ -51,8 +51,6 @@ fn openings(crew: [Painter], turns: Size) -> List<Order> {
       order.size == turns and is_drawn_from(order, crew) and shorter[..at].has(order[..turns - 1])
     }
 
-    invariant if has_no_repeats(crew) { has_no_repeats(longer) }
-
     longer.append(continuations(opening, crew))
   }
 
