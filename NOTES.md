@@ -9,7 +9,8 @@
 
 ## Rules that must always hold
 1. Painters never break a habit. Each repaints everything they have a habit for, and nothing else.
-2. Nothing I'm shown is a lie. The new scenery and every scrape come from the one true order.
+2. Nothing I'm shown is a lie. The crew, the new scenery, every scrape, every hint and the reason
+   that an order is wrong all come from the one true order.
 3. I never have to guess. Whichever flats I scrape, the scrapes I have left are enough to leave
    exactly one order that fits.
 4. A wrong answer plays out by the same rules as the right one, and only the right one wins.
