@@ -75,6 +75,13 @@ test "a slip in an answer is explained" {
   expect game.respond("") is none
 }
 
+test "a sentence isn't taken for painters' initials" {
+  var game = Game.new(1)
+  expect game.say(each("who painted the cake", "how do I play", "I give up"))
+    == "That isn't a command or an order. Type help to see what is."
+  expect game.say("Bram, who is always hungry").starts_with("One of those names isn't a painter's.")
+}
+
 test "any line gets a reply that fits the screen, or none" (number: NightNumber, line: Text) {
   var game = Game.new(number)
   if game.respond(line) is some(reply) { expect reply.lines().all(row => row.size <= 78) }
