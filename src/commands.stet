@@ -63,6 +63,9 @@ fn is_called(picture: Picture, name: Str) -> Bool {
 fn parse_order(words: [Str], crew: [Painter]) -> Order {
   claim if succeeds and has_no_repeats(crew) { is_order_of(result, crew) }
 
+  // No painter is complained about unless every word stands for painters.
+  claim (fails :unknown_painter) == words.any(word => painters_in(word) is none)
+
   var order = Order()
   for word in words {
     painters = painters_in(word) else fail Mistake.unknown_painter

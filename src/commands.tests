@@ -42,6 +42,18 @@ expect parsed("pim ines pim cosmo") fails :named_twice(:pim)
 expect parsed("pim ines") fails :left_out([:cosmo, :hattie])
 expect parsed("order") fails :left_out([:cosmo, :hattie, :ines, :pim])
 
+// Many short words can be spelled with the painters' initials.
+test "one ordinary word makes a line no order, whatever the rest spell" (
+  runs: List<List<Painter>>,
+) {
+  words = runs.map(run => run.map(painter => painter.name.first_bytes(1)).join(""))
+  at = each(0..=words.size)
+  sentence = (words[..at] + ["maybe"] + words[at..]).join(" ")
+
+  expect parsed(sentence) fails :unknown_command
+  expect parsed("{each("order", "Pim", "Tansy")} {sentence}") fails :unknown_painter
+}
+
 test "every painter has their own initial" {
   painter = each(Painter.all)
   expect painters_in(painter.name.first_bytes(1)) == [painter]
