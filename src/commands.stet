@@ -36,7 +36,9 @@ pub fn parse(line: Str, evidence: Evidence) -> Command? {
     ["scrape" | "s", ..] => :scrape(parse_flat(words[1..].join(" "), evidence))
     ["order", ..] => :answer(parse_order(words[1..], evidence.crew))
     [first, ..] => {
-      if painters_in(first) is none { fail Mistake.unknown_command }
+      // Words like "who" and "how" are runs of initials too, so one run doesn't make an order.
+      is_order = Painter.from_name(first) is not none or painters_named(words) is not none
+      if not is_order { fail Mistake.unknown_command }
       :answer(parse_order(words, evidence.crew))
     }
   }
@@ -66,14 +68,12 @@ fn parse_order(words: [Str], crew: [Painter]) -> Order {
   // No painter is complained about unless every word stands for painters.
   claim (fails :unknown_painter) == words.any(word => painters_in(word) is none)
 
+  named = painters_named(words) else fail Mistake.unknown_painter
   var order = Order()
-  for word in words {
-    painters = painters_in(word) else fail Mistake.unknown_painter
-    for painter in painters {
-      if not crew.has(painter) { fail Mistake.not_on_shift(painter) }
-      if order.has(painter) { fail Mistake.named_twice(painter) }
-      order.push(painter)
-    }
+  for painter in named {
+    if not crew.has(painter) { fail Mistake.not_on_shift(painter) }
+    if order.has(painter) { fail Mistake.named_twice(painter) }
+    order.push(painter)
   }
 
   missing = crew.filter(painter => not order.has(painter))
@@ -86,6 +86,13 @@ fn parse_order(words: [Str], crew: [Painter]) -> Order {
   }
 
   order
+}
+
+// Returns none unless every word stands for painters.
+fn painters_named(words: [Str]) -> List<Painter>? {
+  var named = List<Painter>()
+  for word in words { named.append(try painters_in(word)) }
+  named
 }
 
 // A word is one painter's name, or a run of initials.
