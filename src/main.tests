@@ -13,6 +13,19 @@ test "the first night is played to its toast, and nothing is read after it" with
   })
 }
 
+// The arguments that the ending says to run the game again with.
+fn next_arguments(stdout: Str) -> Str? {
+  (try stdout.cut_text("run this again with ").1).cut('.').0
+}
+
+test "doing as the first ending says opens the second night" with scenarios {
+  with_game(() => {
+    played = run_command("", input: "ipbo\n")
+    next = run_command(next_arguments(played.stdout) else panic("there's no way on"))
+    expect next.stderr == "" and next.stdout.contains("Night 2 of 12")
+  })
+}
+
 test "quitting, or the end of the input, gives nothing away" with scenarios {
   with_game(() => {
     opening = "{Game.new(12).opening()}\n\n"
