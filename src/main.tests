@@ -1,4 +1,5 @@
 import server/scenarios { CommandResult, run_command }
+import ./nights
 
 fn with_game(scene: fn()) { scenarios.run(main, autostart: false, scene) }
 
@@ -23,6 +24,20 @@ test "doing as the first ending says opens the second night" with scenarios {
     played = run_command("", input: "ipbo\n")
     next = run_command(next_arguments(played.stdout) else panic("there's no way on"))
     expect next.stderr == "" and next.stdout.contains("Night 2 of 12")
+  })
+}
+
+test "doing as each ending says leads through every night in turn, and stops" with scenarios {
+  with_game(() => {
+    var arguments: Text? = ""
+    for at, night in nights.all {
+      input = night.order.map(painter => painter.title).join(" ")
+      played = run_command(arguments else panic("there's no way on"), input: input)
+      expect played.stderr == "" and played.stdout.contains("Night {at + 1} of")
+      arguments = next_arguments(played.stdout).map(text => "{text}")
+    }
+
+    expect arguments is none
   })
 }
 
