@@ -209,7 +209,7 @@ fn Game.ending(self, order: Order) -> Text {
   painter = cake_painter(order) else panic("every night has exactly one cake")
   luck = if @mystery.is_settled() { "" } else { " You named it before your scrapes had proved it." }
   onward = if @number < nights.all.size {
-    "For the next case, run this again with night {@number + 1}."
+    "The next case is night {@number + 1}. To play it, run this again with {@number + 1}."
   } else {
     "That was the last case. Sleep well."
   }

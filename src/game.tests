@@ -29,7 +29,7 @@ test "the toast goes to whoever painted the cake" {
   var game = Game.new(number)
   reply = game.say(typed(nights.all[number - 1].order))
   expect reply.contains("To {bakers[number - 1]}, who painted the cake!")
-  expect reply.ends_with(if number == 12 { "Sleep well." } else { "night {number + 1}." })
+  expect reply.ends_with(if number == 12 { "Sleep well." } else { "again with {number + 1}." })
 }
 
 test "the opening fits the screen, and doesn't give the order away" {

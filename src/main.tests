@@ -10,7 +10,7 @@ test "the first night is played to its toast, and nothing is read after it" with
     expect played.stdout.starts_with("WHO PAINTED THE CAKE\nNight 1 of 12\n")
     expect played.stdout.contains("on flat 4, and find a moon.")
     expect played.stdout.contains("\"To Bram, who painted the cake!")
-    expect played.stdout.ends_with("run this again with night 2.\n\n")
+    expect played.stdout.ends_with("night 2. To play it, run this again with 2.\n\n")
   })
 }
 
