@@ -56,6 +56,12 @@ pub fn Game.respond(edit self, line: Str) -> Text? {
     identical(self, old self)
   }
 
+  // A scrape touches only the flat that was named, and only a hint moves the hints on.
+  claim if commands.parse(line, old @mystery.evidence) returns some(command) {
+    (command is :hint or @turns_hinted == old @turns_hinted)
+      and if command is :scrape(flat) { is_scraped_or_refused(flat, old @mystery, @mystery) }
+  }
+
   // The toast only ever goes to the painter who really made the cake.
   claim before story.toast(painter) { made_a_cake(painter, (old @mystery).truth()) }
 
@@ -95,6 +101,16 @@ fn Game.instructions(self) -> Text {
       look        to see the habits and the scenery again
       hint, help, quit
     """
+}
+
+spec fn is_scraped_or_refused(flat: Flat, before: Mystery, after: Mystery) -> Bool {
+  if before.allows(flat) {
+    seen = Scrape { flat, beneath: paint(flat, before.truth()).beneath }
+    after.evidence.scrapes == before.evidence.scrapes + [seen]
+      and after.scrapes_left == before.scrapes_left - 1
+  } else {
+    identical(after, before)
+  }
 }
 
 fn Game.scrape(edit self, flat: Flat) -> Text {

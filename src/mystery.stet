@@ -119,8 +119,10 @@ fn Mystery.refusal(self, flat: Flat) -> Refusal? {
   none
 }
 
+pub spec fn Mystery.allows(self, flat: Flat) -> Bool { @refusal(flat) is none }
+
 pub fn Mystery.scrape(edit self, flat: Flat) -> Scrape {
-  claim fails == ((old self).refusal(flat) is not none)
+  claim succeeds == (old self).allows(flat)
   claim if fails { identical(self, old self) }
   claim if fails reason { @is_true_refusal(reason, flat) }
   claim @answer == old @answer
