@@ -179,6 +179,11 @@ fn Game.objection(self, order: Order) -> Text? {
     result is some(text) and text.contains("found {real} beneath flat {1 + Int(seen.flat)},")
   }
 
+  // If it makes another dream, the player is told of every flat that it gets wrong.
+  claim if @mystery.judge(order) is :other_scenery {
+    result is some(text) and text.ends_with("had {listed(@differences(order))}.")
+  }
+
   match @mystery.judge(order) {
     :right => none
     :other_scenery =>
@@ -250,6 +255,8 @@ fn Game.correction(self, mistake: Mistake) -> Text {
 fn names(painters: [Painter]) -> Text { listed(painters.map(painter => "{painter.title}")) }
 
 fn listed(items: [Text]) -> Text {
+  claim every item in items { result.contains(item) }
+
   if items.size < 2 { return items.join("") }
   "{items[..items.size - 1].join(", ")} and {items[items.size - 1]}"
 }
