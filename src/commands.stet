@@ -65,27 +65,40 @@ fn is_called(picture: Picture, name: Str) -> Bool {
 fn parse_order(words: [Str], crew: [Painter]) -> Order {
   claim if succeeds and has_no_repeats(crew) { is_order_of(result, crew) }
 
+  // An order of the whole crew is never refused, and is kept in the order that it was typed.
+  claim if has_no_repeats(crew) and painters_named(words) is some(named) {
+    if is_order_of(named, crew) { succeeds and result == named }
+  }
+
   // No painter is complained about unless every word stands for painters.
   claim (fails :unknown_painter) == words.any(word => painters_in(word) is none)
 
-  named = painters_named(words) else fail Mistake.unknown_painter
-  var order = Order()
-  for painter in named {
+  order = painters_named(words) else fail Mistake.unknown_painter
+  check_whole_crew(order, crew)
+  order
+}
+
+fn check_whole_crew(named: [Painter], crew: [Painter]) {
+  claim if has_no_repeats(crew) { succeeds == is_order_of(named, crew) }
+  claim if fails :not_on_shift(painter) { named.has(painter) and not crew.has(painter) }
+  claim if fails :named_twice(painter) { named.count(other => other == painter) > 1 }
+  claim if fails :left_out(painters) { painters == crew.filter(painter => not named.has(painter)) }
+
+  for turn, painter in named {
     if not crew.has(painter) { fail Mistake.not_on_shift(painter) }
-    if order.has(painter) { fail Mistake.named_twice(painter) }
-    order.push(painter)
+    if named[..turn].has(painter) { fail Mistake.named_twice(painter) }
   }
 
-  missing = crew.filter(painter => not order.has(painter))
+  // Nobody is named twice, so if as many are named as came, that's all of them.
+  proof pigeonhole(named, painter => painter, crew)
+
+  missing = crew.filter(painter => not named.has(painter))
   if not missing.is_empty() { fail Mistake.left_out(missing) }
 
-  // Each list has all of the other's painters, and no repeats, so neither is longer.
-  prove if has_no_repeats(crew) { order.size == crew.size } by {
-    pigeonhole(order, painter => painter, crew)
-    pigeonhole(crew, painter => painter, order)
+  // The whole crew is named, so the order is no shorter.
+  prove if has_no_repeats(crew) { named.size == crew.size } by {
+    pigeonhole(crew, painter => painter, named)
   }
-
-  order
 }
 
 // Returns none unless every word stands for painters.
