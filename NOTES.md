@@ -6,6 +6,11 @@
   finish is refused, and costs nothing.
 - "Exactly one order must fit the evidence" is taken to count the scrapes as evidence. Before them,
   several orders fit, since "several could have done it".
+- Should being told that an order is wrong count as evidence? Today it doesn't. On night 1 only two
+  orders fit, so after `ibpo` you know the answer, yet a hint says that several still fit, and the
+  stage manager may still speak of "more than one order still in the running". Guesses are also
+  free, and only two to five orders fit a night's scenery, so every night can be won with no scrape.
+  The alternatives are to strike out each wrong guess, or to limit the guesses.
 
 ## Rules that must always hold
 1. Painters never break a habit. Each repaints everything they have a habit for, and nothing else.
@@ -23,5 +28,9 @@
 - Each night allows one scrape more than a perfect player might need.
 - Scraping a flat again repeats what was found, and costs nothing.
 - The crew is always listed alphabetically, which is never the answer.
-- The game ends with code 0 at the toast, on `quit` or when the input ends. Only the toast and the
-  hints give the answer away.
+- The game ends with code 0 at the toast, on `quit` or when the input ends. Leaving doesn't give
+  the answer away.
+- A line is read as an order if it starts with `order` or a painter's name, or if all of its words
+  are names or initials. So "hi" is Hattie and Ines, but "how do I play" is no order.
+- The words "and", "flat", "the" and "then" are skipped, and `,` `.` `>` and `-` count as spaces. So
+  `scrape -1` scrapes flat 1, and a line with nothing else in it gets no reply.
