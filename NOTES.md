@@ -1,19 +1,12 @@
 # Notes
 
 ## Open questions about the spec
-- "The scrapes allowed must always be enough" could mean enough for a perfect player, or enough
-  whatever the player does. We take the stronger reading: a scrape that could leave too few to
-  finish is refused, and costs nothing.
-- "Exactly one order must fit the evidence" is taken to count the scrapes as evidence. Before them,
-  several orders fit, since "several could have done it".
-- Should being told that an order is wrong count as evidence? Today it doesn't. On night 1 only two
-  orders fit, so after `ibpo` you know the answer, yet a hint says that several still fit, and the
-  stage manager may still speak of "more than one order still in the running". Guesses are also
-  free, and only two to five orders fit a night's scenery, so every night can be won with no scrape.
-  The alternatives are to strike out each wrong guess, or to limit the guesses.
+- Is `night -3` "one number from 1 to 365"? Elsewhere `-` and `.` count as spaces, but opening a
+  night throws away the one in hand, so we take `-3` and `.5` as numbers, and refuse them.
 
 ## Rules that must always hold
 1. Painters never break a habit. Each repaints everything they have a habit for, and nothing else.
+   The eight regulars' habits never change, and a guest's two or three hold all night.
 2. Nothing I'm shown is a lie. The crew, the new scenery, every scrape, every hint and the reason
    that an order is wrong all come from the one true order.
 3. I never have to guess. Whichever flats I scrape, the scrapes I have left are enough to leave
@@ -21,16 +14,35 @@
 4. A wrong answer plays out by the same rules as the right one, and only the right one wins.
 5. Every night has a carousel, a brass band and one cake that several painters could have made, and
    the toast goes to the one who did.
+6. No single scrape settles any night after the twelfth.
+7. A night plays just the same however I reach it. Nothing carries over from another, or from an
+   earlier try.
 
 ## Other rules
+- The evidence is the habits, the scenery and the scrapes. A wrong order is free, and isn't evidence.
+- A scrape that could leave too few to finish is refused, and costs nothing.
+- Nights 13 to 100 have five painters, 101 to 250 have six, and 251 to 365 have seven. Each has at
+  least two regulars and a guest, and at least four orders fit its scenery.
+- A perfect player might need two scrapes on nights 13 to 340, and three from night 341.
+- A number always gives the same night, and opens it within a second. No two nights have both the
+  same habits and the same new scenery, even under other names.
+- Every painter has a quirk, and an initial that nobody else on the crew has. Every order can be
+  typed by names or by initials. Anyone who can be toasted has a reply of their own.
+- Every picture that can be painted on a flat has its own joke. No line is wider than 78 columns.
 - The true order wins even before the scrapes have proved it, and the ending says that it was early.
 - A wrong order is told why: which flats differ, which scrape rules it out, or that it fits so far.
 - Each night allows one scrape more than a perfect player might need.
 - Scraping a flat again repeats what was found, and costs nothing.
 - The crew is always listed alphabetically, which is never the answer.
-- The game ends with code 0 at the toast, on `quit` or when the input ends. Leaving doesn't give
-  the answer away.
+- `night 40` opens that night afresh at any time, even if it's tonight, and `next` opens the
+  following one. `night` with anything but one number from 1 to 365 is refused, and so is `next` on
+  night 365. A refusal changes nothing.
+- After a toast, only `next`, `night` and `quit` work, and `quit` says just "Good night." Any other
+  line that would have got a reply gets the toast's last line again.
+- The game ends with code 0 at night 365's toast, on `quit` or when the input ends. Leaving a night
+  or the game doesn't give the answer away.
 - A line is read as an order if it starts with `order` or a painter's name, or if all of its words
-  are names or initials. So "hi" is Hattie and Ines, but "how do I play" is no order.
+  are names or the initials of tonight's crew. So "hi" is Hattie and Ines on night 2, and no order
+  on night 1. The full name of anyone who's off shift, even a guest, gets "had the night off".
 - The words "and", "flat", "the" and "then" are skipped, and `,` `.` `>` and `-` count as spaces. So
   `scrape -1` scrapes flat 1, and a line with nothing else in it gets no reply.
