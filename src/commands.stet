@@ -36,8 +36,9 @@ pub fn parse(line: Str, evidence: Evidence) -> Command? {
     ["scrape" | "s", ..] => :scrape(parse_flat(words[1..].join(" "), evidence))
     ["order", ..] => :answer(parse_order(words[1..], evidence.crew))
     [first, ..] => {
-      // Words like "who" and "how" are runs of initials too, so one run doesn't make an order.
-      is_order = Painter.from_name(first) is not none or painters_named(words) is not none
+      // Words like "hi" and "who" can be runs of initials too, so one run doesn't make an order.
+      is_order =
+        Painter.from_name(first) is not none or painters_named(words, evidence.crew) is not none
       if not is_order { fail Mistake.unknown_command }
       :answer(parse_order(words, evidence.crew))
     }
@@ -66,14 +67,14 @@ fn parse_order(words: [Str], crew: [Painter]) -> Order {
   claim if succeeds and has_no_repeats(crew) { is_order_of(result, crew) }
 
   // An order of the whole crew is never refused, and is kept in the order that it was typed.
-  claim if has_no_repeats(crew) and painters_named(words) is some(named) {
+  claim if has_no_repeats(crew) and painters_named(words, crew) is some(named) {
     if is_order_of(named, crew) { succeeds and result == named }
   }
 
   // No painter is complained about unless every word stands for painters.
-  claim (fails :unknown_painter) == words.any(word => painters_in(word) is none)
+  claim (fails :unknown_painter) == words.any(word => painters_in(word, crew) is none)
 
-  order = painters_named(words) else fail Mistake.unknown_painter
+  order = painters_named(words, crew) else fail Mistake.unknown_painter
   check_whole_crew(order, crew)
   order
 }
@@ -102,19 +103,19 @@ fn check_whole_crew(named: [Painter], crew: [Painter]) {
 }
 
 // Returns none unless every word stands for painters.
-fn painters_named(words: [Str]) -> List<Painter>? {
+fn painters_named(words: [Str], crew: [Painter]) -> List<Painter>? {
   var named = List<Painter>()
-  for word in words { named.append(try painters_in(word)) }
+  for word in words { named.append(try painters_in(word, crew)) }
   named
 }
 
-// A word is one painter's name, or a run of initials.
-fn painters_in(word: Str) -> List<Painter>? {
+// A word is one painter's name, or a run of the crew's initials.
+fn painters_in(word: Str, crew: [Painter]) -> List<Painter>? {
   if Painter.from_name(word) is some(painter) { return [painter] }
 
   var painters = List<Painter>()
   for initial in word.bytes {
-    painters.push(try Painter.all.first_where(painter => painter.name[0] == initial))
+    painters.push(try crew.first_where(painter => painter.name[0] == initial))
   }
 
   painters

@@ -56,8 +56,13 @@ test "one ordinary word makes a line no order, whatever the rest spell" (
 
 test "every painter has their own initial" {
   painter = each(Painter.all)
-  expect painters_in(painter.name.first_bytes(1)) == [painter]
+  expect painters_in(painter.name.first_bytes(1), Painter.all) == [painter]
 }
+
+// Initials stand only for tonight's crew.
+expect parsed(each("ob", "o", "ipbo")) fails :unknown_command
+expect parsed(each("order ob", "pim o")) fails :unknown_painter
+expect parsed("hi") fails :left_out([:cosmo, :pim])
 
 test "an answer is accepted just when it has the whole crew" {
   names: List<Painter> = [:cosmo, :hattie, :ines, :pim, :odile]

@@ -77,7 +77,7 @@ test "a slip in an answer is explained" {
 
 test "a sentence isn't taken for painters' initials" {
   var game = Game.new(1)
-  expect game.say(each("who painted the cake", "how do I play", "I give up"))
+  expect game.say(each("who painted the cake", "how do I play", "I give up", "hi"))
     == "That isn't a command or an order. Type help to see what is."
   expect game.say("Bram, who is always hungry").starts_with("One of those names isn't a painter's.")
 }
