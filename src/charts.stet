@@ -11,7 +11,7 @@ type Row = List<Text>
 pub fn habits(crew: [Painter]) -> Text { indented(crew.map(painter => habit_row(painter))) }
 
 fn habit_row(painter: Painter) -> Row {
-  claim result.size > 0 and result[0] == painter.title
+  claim result.size > 0 and result[0] == painter.title()
 
   // No habit is left out, and none is made up.
   claim every from in Picture.all {
@@ -26,7 +26,7 @@ fn habit_row(painter: Painter) -> Row {
 
   changes =
     Picture.all.filter_map(from => habit(painter, from).map(to => "{from.noun} > {to.noun}"))
-  labeled(painter.title, changes)
+  labeled(painter.title(), changes)
 }
 
 spec fn has_label_and_flats(cells: [Text], label: Str) -> Bool {
@@ -78,7 +78,7 @@ pub fn replay(order: [Painter]) -> Text {
 
 spec fn shows_turn(cells: [Text], order: [Painter], turn: Int) -> Bool {
   0 <= turn < order.size
-    and has_label_and_flats(cells, order[turn].title)
+    and has_label_and_flats(cells, order[turn].title())
     and every flat in Flat.all {
       cells[1 + Int(flat)]
         == (habit(order[turn], picture_after(flat, order[..turn]))?.noun else ".")
@@ -102,7 +102,7 @@ fn replay_rows(order: [Painter]) -> List<Row> {
     invariant rows.size == turn + 1 and shows_scenery(rows[0], "Old", [])
     invariant every done in 0..turn { shows_turn(rows[done + 1], order, done) }
 
-    rows.push(row(painter.title, flat => {
+    rows.push(row(painter.title(), flat => {
       surface = paint(flat, order[..turn + 1])
       if surface.painter == painter { surface.top.noun } else { "." }
     }))

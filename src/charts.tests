@@ -1,7 +1,8 @@
+import ./crew { regulars }
 import ./mystery { Scrape }
 
 test "the habits are listed by painter" {
-  expect habits([:bram, :ines, :odile]).lines() == [
+  expect habits(regulars([:bram, :ines, :odile])).lines() == [
     "  Bram   moon > cake         boat > drum",
     "  Ines   blackboard > whale  exam paper > boat  examiner > brass band",
     "  Odile  desk > boat         clock > moon",
@@ -10,7 +11,7 @@ test "the habits are listed by painter" {
 
 test "only a scraped flat shows what's beneath" {
   evidence = Evidence {
-    crew: [:bram, :odile],
+    crew: regulars([:bram, :odile]),
     scenery: [:drum, :cake, :blackboard, :exam_paper, :examiner],
     scrapes: [Scrape { flat: :examiner, beneath: none }, Scrape { flat: :clock, beneath: :moon }],
   }
@@ -24,7 +25,7 @@ test "only a scraped flat shows what's beneath" {
 }
 
 test "a replay shows who painted each coat" {
-  expect replay([:ines, :pim, :bram, :odile]).lines() == [
+  expect replay(regulars([:ines, :pim, :bram, :odile])).lines() == [
     "  Old     desk      clock  blackboard  exam paper  examiner",
     "  Ines    .         .      whale       boat        brass band",
     "  Pim     carousel  .      .           moon        .",

@@ -1,7 +1,7 @@
 // Reads a line that the player typed.
-import ./crew { Painter, Picture }
+import ./crew { Painter, Person, Picture, people }
 import ./mystery { Evidence }
-import ./orders { Order, has_no_repeats, is_order_of }
+import ./orders { Order, has_no_namesakes, has_no_repeats, is_order_of }
 import ./stage { Flat }
 
 pub type Command = scrape(Flat) | answer(Order) | look | hint | help | quit
@@ -11,9 +11,9 @@ pub type Mistake =
   | unknown_flat
   | several_flats(Picture)
   | unknown_painter
-  | not_on_shift(Painter)
-  | named_twice(Painter)
-  | left_out(List<Painter>)
+  | not_on_shift(Person)
+  | named_twice(Person)
+  | left_out(List<Person>)
 
 const separators = ascii_set(" \t,.>-")
 const fillers: List<Text> = ["and", "flat", "the", "then"]
@@ -21,7 +21,7 @@ const fillers: List<Text> = ["and", "flat", "the", "then"]
 // Returns none if the line has no words that matter.
 pub fn parse(line: Str, evidence: Evidence) -> Command? {
   // Only an order of the whole crew is ever played out and judged.
-  claim if succeeds and has_no_repeats(evidence.crew) and result is some(:answer(order)) {
+  claim if succeeds and has_no_namesakes(evidence.crew) and result is some(:answer(order)) {
     is_order_of(order, evidence.crew)
   }
 
@@ -38,7 +38,7 @@ pub fn parse(line: Str, evidence: Evidence) -> Command? {
     [first, ..] => {
       // Words like "hi" and "who" can be runs of initials too, so one run doesn't make an order.
       is_order =
-        Painter.from_name(first) is not none or painters_named(words, evidence.crew) is not none
+        Person.from_name(first) is not none or people_named(words, evidence.crew) is not none
       if not is_order { fail Mistake.unknown_command }
       :answer(parse_order(words, evidence.crew))
     }
@@ -64,59 +64,60 @@ fn is_called(picture: Picture, name: Str) -> Bool {
 }
 
 fn parse_order(words: [Str], crew: [Painter]) -> Order {
-  claim if succeeds and has_no_repeats(crew) { is_order_of(result, crew) }
+  claim if succeeds and has_no_namesakes(crew) { is_order_of(result, crew) }
 
   // An order of the whole crew is never refused, and is kept in the order that it was typed.
-  claim if has_no_repeats(crew) and painters_named(words, crew) is some(named) {
-    if is_order_of(named, crew) { succeeds and result == named }
+  claim if has_no_namesakes(crew) and people_named(words, crew) is some(named) {
+    if is_order_of(named, people(crew)) { succeeds and people(result) == named }
   }
 
   // No painter is complained about unless every word stands for painters.
-  claim (fails :unknown_painter) == words.any(word => painters_in(word, crew) is none)
+  claim (fails :unknown_painter) == words.any(word => people_in(word, crew) is none)
 
-  order = painters_named(words, crew) else fail Mistake.unknown_painter
-  check_whole_crew(order, crew)
-  order
+  named = people_named(words, crew) else fail Mistake.unknown_painter
+  on_shift = people(crew)
+  check_whole_crew(named, on_shift)
+  named.map(person => crew[on_shift.find(person) else panic("they're all on shift")])
 }
 
-fn check_whole_crew(named: [Painter], crew: [Painter]) {
+fn check_whole_crew(named: [Person], crew: [Person]) {
   claim if has_no_repeats(crew) { succeeds == is_order_of(named, crew) }
-  claim if fails :not_on_shift(painter) { named.has(painter) and not crew.has(painter) }
-  claim if fails :named_twice(painter) { named.count(other => other == painter) > 1 }
-  claim if fails :left_out(painters) { painters == crew.filter(painter => not named.has(painter)) }
+  claim if fails :not_on_shift(person) { named.has(person) and not crew.has(person) }
+  claim if fails :named_twice(person) { named.count(other => other == person) > 1 }
+  claim if fails :left_out(others) { others == crew.filter(person => not named.has(person)) }
 
-  for turn, painter in named {
-    if not crew.has(painter) { fail Mistake.not_on_shift(painter) }
-    if named[..turn].has(painter) { fail Mistake.named_twice(painter) }
+  for turn, person in named {
+    if not crew.has(person) { fail Mistake.not_on_shift(person) }
+    if named[..turn].has(person) { fail Mistake.named_twice(person) }
   }
 
   // Nobody is named twice, so if as many are named as came, that's all of them.
-  proof pigeonhole(named, painter => painter, crew)
+  proof pigeonhole(named, person => person, crew)
 
-  missing = crew.filter(painter => not named.has(painter))
+  missing = crew.filter(person => not named.has(person))
   if not missing.is_empty() { fail Mistake.left_out(missing) }
 
   // The whole crew is named, so the order is no shorter.
   prove if has_no_repeats(crew) { named.size == crew.size } by {
-    pigeonhole(crew, painter => painter, named)
+    pigeonhole(crew, person => person, named)
   }
 }
 
 // Returns none unless every word stands for painters.
-fn painters_named(words: [Str], crew: [Painter]) -> List<Painter>? {
-  var named = List<Painter>()
-  for word in words { named.append(try painters_in(word, crew)) }
+fn people_named(words: [Str], crew: [Painter]) -> List<Person>? {
+  var named = List<Person>()
+  for word in words { named.append(try people_in(word, crew)) }
   named
 }
 
 // A word is one painter's name, or a run of the crew's initials.
-fn painters_in(word: Str, crew: [Painter]) -> List<Painter>? {
-  if Painter.from_name(word) is some(painter) { return [painter] }
+fn people_in(word: Str, crew: [Painter]) -> List<Person>? {
+  if Person.from_name(word) is some(person) { return [person] }
 
-  var painters = List<Painter>()
+  var named = List<Person>()
   for initial in word.bytes {
-    painters.push(try crew.first_where(painter => painter.name[0] == initial))
+    named.push((try crew.first_where(painter => painter.person.name[0] == initial)).person)
   }
 
-  painters
+  named
 }

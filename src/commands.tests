@@ -1,9 +1,11 @@
+import ./company
+import ./crew { regulars }
 import ./nights
 import ./orders { all_orders }
 
 fn parsed(line: Str) -> Command? {
   parse(line, Evidence {
-    crew: [:cosmo, :hattie, :ines, :pim],
+    crew: regulars([:cosmo, :hattie, :ines, :pim]),
     scenery: [:cake, :carousel, :brass_band, :boat, :brass_band],
     scrapes: [],
   })
@@ -33,7 +35,7 @@ test "an order is names or initials" {
     "p -> i -> h -> c",
     "PIHC",
   )
-  expect parsed(line) == :answer([:pim, :ines, :hattie, :cosmo])
+  expect parsed(line) == :answer(regulars([:pim, :ines, :hattie, :cosmo]))
 }
 
 expect parsed("pim ines hatty cosmo") fails :unknown_painter
@@ -43,10 +45,8 @@ expect parsed("pim ines") fails :left_out([:cosmo, :hattie])
 expect parsed("order") fails :left_out([:cosmo, :hattie, :ines, :pim])
 
 // Many short words can be spelled with the painters' initials.
-test "one ordinary word makes a line no order, whatever the rest spell" (
-  runs: List<List<Painter>>,
-) {
-  words = runs.map(run => run.map(painter => painter.name.first_bytes(1)).join(""))
+test "one ordinary word makes a line no order, whatever the rest spell" (runs: List<List<Person>>) {
+  words = runs.map(run => run.map(person => person.name.first_bytes(1)).join(""))
   at = each(0..=words.size)
   sentence = (words[..at] + ["maybe"] + words[at..]).join(" ")
 
@@ -55,8 +55,23 @@ test "one ordinary word makes a line no order, whatever the rest spell" (
 }
 
 test "every painter has their own initial" {
-  painter = each(Painter.all)
-  expect painters_in(painter.name.first_bytes(1), Painter.all) == [painter]
+  person = each(Person.all)
+  expect people_in(person.name.first_bytes(1), company.everyone) == [person]
+}
+
+// So any order of any crew can be typed as initials, however they're spaced.
+test "no initial is a command, and no run of initials is a name or a word with another meaning" {
+  commands: List<Text> =
+    "look l hint help ? quit q exit scrape s order".words().map(word => "{word}")
+  word = each(commands + fillers + Person.all.map(person => "{person.name}"))
+  expect word.bytes.any(letter => Person.all.all(person => person.name[0] != letter))
+}
+
+test "a guest is named like anyone else, and comes with tonight's habits" {
+  crew = regulars([:bram, :pim]) + [company.greta]
+  evidence = Evidence { crew, scenery: stage.scenery(crew), scrapes: [] }
+  expect parse(each("Greta Bram Pim", "gbp"), evidence) == :answer([crew[2], crew[0], crew[1]])
+  expect parse("bram pim yusuf", evidence) fails :not_on_shift(:yusuf)
 }
 
 // Initials stand only for tonight's crew.
@@ -65,9 +80,9 @@ expect parsed(each("order ob", "pim o")) fails :unknown_painter
 expect parsed("hi") fails :left_out([:cosmo, :pim])
 
 test "an answer is accepted just when it has the whole crew" {
-  names: List<Painter> = [:cosmo, :hattie, :ines, :pim, :odile]
+  names: List<Painter> = regulars([:cosmo, :hattie, :ines, :pim, :odile])
   typed: Order = [each(names), each(names), each(names), each(names)]
-  line = typed.map(painter => painter.title).join(" ")
+  line = typed.map(painter => painter.title()).join(" ")
   if names[..4].all(painter => typed.has(painter)) {
     expect parsed(line) == :answer(typed)
   } else {
@@ -80,7 +95,7 @@ test "every order of every night can be typed as initials" {
   crew = nights.all[each(0..nights.all.size)].order
   evidence = Evidence { crew, scenery: stage.scenery(crew), scrapes: [] }
   for order in all_orders(crew) {
-    initials = order.map(painter => painter.title.first_bytes(1))
+    initials = order.map(painter => painter.title().first_bytes(1))
     expect parse(initials.join(""), evidence) == :answer(order)
     expect parse(initials.join(" "), evidence) == :answer(order)
   }

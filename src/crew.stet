@@ -16,20 +16,66 @@ pub table Picture | noun: Str    | with_article: Str {
   cake            | "cake"       | "a cake"
 }
 
-// The painters are in alphabetical order, and no two share an initial.
-pub table Painter | title: Str {
-  bram            | "Bram"
-  cosmo           | "Cosmo"
-  hattie          | "Hattie"
-  ines            | "Ines"
-  odile           | "Odile"
-  pim             | "Pim"
-  tansy           | "Tansy"
-  wendell         | "Wendell"
+// Everyone who's ever on shift: the eight regulars, and the guests. They're in alphabetical order,
+// and no two share an initial. Nobody's initial is a command, and no run of them spells a word that
+// the game reads in another way.
+pub table Person | title: Str | is_guest: Bool {
+  bram           | "Bram"     | false
+  cosmo          | "Cosmo"    | false
+  dagmar         | "Dagmar"   | true
+  fergus         | "Fergus"   | true
+  greta          | "Greta"    | true
+  hattie         | "Hattie"   | false
+  ines           | "Ines"     | false
+  jasper         | "Jasper"   | true
+  kester         | "Kester"   | true
+  odile          | "Odile"    | false
+  pim            | "Pim"      | false
+  rufus          | "Rufus"    | true
+  tansy          | "Tansy"    | false
+  ursula         | "Ursula"   | true
+  vesper         | "Vesper"   | true
+  wendell        | "Wendell"  | false
+  yusuf          | "Yusuf"    | true
+  zinnia         | "Zinnia"   | true
 }
 
+// Nobody ever paints one of the exam's pictures.
+pub const paintable: List<Picture> = [
+  :moon,
+  :boat,
+  :drum,
+  :whale,
+  :goose,
+  :carousel,
+  :brass_band,
+  :cake,
+]
+
+pub data Habit { from: Picture, to: Picture } where from != to and paintable.has(to)
+
+pub data GuestHabits { first: Habit, second: Habit, third: Habit? = none }
+  where first.from != second.from and third?.from != first.from and third?.from != second.from
+
+// A person, as they are on one night. Only a guest brings habits for the night.
+pub data Painter { person: Person, guest_habits: GuestHabits? = none }
+  where person.is_guest == (guest_habits is not none)
+
+pub fn Painter.title(self) -> Str { @person.title }
+
+pub fn regulars(names: [Person]) -> List<Painter> { names.map(person => Painter { person }) }
+
+pub fn people(painters: [Painter]) -> List<Person> { painters.map(painter => painter.person) }
+
 // What the painter turns the picture into, or none if they walk past it.
-pub table habit(painter: Painter, picture: Picture) -> Picture? {
+pub fn habit(painter: Painter, picture: Picture) -> Picture? {
+  habits = painter.guest_habits else return regular_habit(painter.person, picture)
+  if habits.first.from == picture { return habits.first.to }
+  if habits.second.from == picture { return habits.second.to }
+  if habits.third is some(third) and third.from == picture { third.to } else { none }
+}
+
+table regular_habit(person: Person, picture: Picture) -> Picture? {
   :bram    | :moon       => :cake
   :bram    | :boat       => :drum
   :cosmo   | :clock      => :carousel

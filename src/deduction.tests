@@ -1,9 +1,11 @@
+import ./crew { regulars }
+
 // These all make a cake, a carousel, a brass band, a boat and another brass band. The desk tells
 // the first from the others, and the examiner tells the last from the others.
 const lookalikes: List<Order> = [
-  [:hattie, :pim, :ines, :cosmo],
-  [:pim, :hattie, :ines, :cosmo],
-  [:pim, :ines, :hattie, :cosmo],
+  regulars([:hattie, :pim, :ines, :cosmo]),
+  regulars([:pim, :hattie, :ines, :cosmo]),
+  regulars([:pim, :ines, :hattie, :cosmo]),
 ]
 
 expect narrow(lookalikes, :desk, :drum) == [lookalikes[0]]
@@ -27,5 +29,5 @@ test "one suspect needs no scrape" {
 }
 
 test "no scrapes are enough for painters who never touch the same flat" {
-  expect not can_settle([[:ines, :odile], [:odile, :ines]], 5)
+  expect not can_settle([regulars([:ines, :odile]), regulars([:odile, :ines])], 5)
 }

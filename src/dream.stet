@@ -28,17 +28,20 @@ fn scene(flat: Flat, picture: Picture) -> Text {
   if mishap(flat, picture) is some(rest) { "{opening}\n    {rest}" } else { opening }
 }
 
-// There's one for every picture that the crew can paint on each flat.
+// There's one for every picture that can be painted, on each flat.
 table mishap(flat: Flat, picture: Picture) -> Str? {
   :desk       | :moon       => "The pencils keep drifting off."
   :desk       | :boat       => "Candidates may not leave until high tide."
   :desk       | :drum       => "Every full stop is heard in the next county."
+  :desk       | :whale      => "The inkwell goes off every few minutes."
   :desk       | :goose      => "It has already eaten the ruler."
   :desk       | :carousel   => "A cleverer child's answers go by once a minute."
   :desk       | :brass_band => "The tuba offers to hold the ink."
   :desk       | :cake       => "Both elbows sink in as far as the jam."
   :clock      | :moon       => "There are two weeks to go."
+  :clock      | :boat       => "It is eight bells, and taking on water."
   :clock      | :drum       => "It is rushing."
+  :clock      | :whale      => "It only comes up for the hours."
   :clock      | :goose      => "It is a quarter past honk."
   :clock      | :carousel   => "It is ten to the spotted horse."
   :clock      | :brass_band => "They keep going back to the chorus."
@@ -54,6 +57,7 @@ table mishap(flat: Flat, picture: Picture) -> Str? {
   :exam_paper | :moon       => "Outside, the sea goes out for good."
   :exam_paper | :boat       => "Several sailors fall out, and are asked to hush."
   :exam_paper | :drum       => "The answer to everything is boom."
+  :exam_paper | :whale      => "Candidates must write on both sides."
   :exam_paper | :goose      => "Nobody has ever turned it over before."
   :exam_paper | :carousel   => "The horses paddle politely in the air."
   :exam_paper | :brass_band => "They play on, upside down, for full marks."

@@ -1,6 +1,7 @@
-import ./crew { habit }
+import ./company
+import ./crew { regulars, habit }
 
-expect tell([:ines, :pim, :bram, :odile]) == [
+expect tell(regulars([:ines, :pim, :bram, :odile])) == [
   "The sleeper sits down at a carousel.\n    A cleverer child's answers go by once a minute.",
   "High on the wall, a moon counts off the minutes.\n    There are two weeks to go.",
   "The questions are chalked on a whale.\n    It dives, taking the algebra with it.",
@@ -15,14 +16,14 @@ test "with no painters, it's the exam dream" {
   expect dream[5] == "There is no cake. The sleeper wakes with a feeling that someone forgot."
 }
 
-expect tell([:ines, :odile, :pim, :bram])[5]
+expect tell(regulars([:ines, :odile, :pim, :bram]))[5]
   == "With 3 cakes to blow out, the sleeper wakes 3 years older."
 
-test "every coat that can go on a flat has its own mishap" (flat: Flat, order: List<Painter>) {
-  top = paint(flat, order).top
-  for painter in Painter.all {
-    if habit(painter, top) is some(picture) { expect mishap(flat, picture) is not none }
-  }
+test "every coat that can go on a flat has its own mishap" {
+  by_regulars =
+    company.everyone.flat_map(painter => Picture.all.filter_map(from => habit(painter, from)))
+  expect by_regulars.all(picture => crew.paintable.has(picture))
+  expect mishap(each(Flat.all), each(crew.paintable)) is not none
 }
 
 test "no two scenes have the same mishap" {

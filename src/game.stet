@@ -2,7 +2,7 @@
 import unicode/wrapping
 import ./charts
 import ./commands { Mistake }
-import ./crew { Painter }
+import ./crew { Person, people }
 import ./dream
 import ./mystery { Mystery, Refusal, Scrape }
 import ./nights
@@ -92,7 +92,7 @@ fn Game.scrapes_left(self) -> Text {
 }
 
 fn Game.instructions(self) -> Text {
-  example = @mystery.evidence.crew.map(painter => painter.title).join(" ")
+  example = @mystery.evidence.crew.map(painter => painter.title()).join(" ")
   """
     Type a line:
       scrape 2    to see what's just beneath the top coat of flat 2
@@ -141,7 +141,7 @@ fn Game.hint(edit self) -> Text {
   claim if @mystery.is_settled() {
     first = @mystery.truth()[..@turns_hinted]
     @turns_hinted == min(old @turns_hinted + 1, @mystery.truth().size)
-      and result.ends_with("First came {first.map(painter => painter.title).join(", then ")}.")
+      and result.ends_with("First came {first.map(painter => painter.title()).join(", then ")}.")
   } else {
     @turns_hinted == old @turns_hinted
       and @mystery.advice() is some(flat)
@@ -153,7 +153,7 @@ fn Game.hint(edit self) -> Text {
   }
 
   if @turns_hinted < @mystery.evidence.crew.size { @turns_hinted += 1 }
-  known = @mystery.first_turns(@turns_hinted).map(painter => painter.title).join(", then ")
+  known = @mystery.first_turns(@turns_hinted).map(painter => painter.title()).join(", then ")
   "Only one order fits now. First came {known}."
 }
 
@@ -240,19 +240,19 @@ fn Game.ending(self, order: Order) -> Text {
 }
 
 fn Game.correction(self, mistake: Mistake) -> Text {
-  crew = names(@mystery.evidence.crew)
+  crew = names(people(@mystery.evidence.crew))
   match mistake {
     :unknown_command => "That isn't a command or an order. Type help to see what is."
     :unknown_flat => "Scrape which flat? Give one number from 1 to {Flat.all.size}."
     :several_flats(picture) => "More than one flat shows {picture.with_article}. Give its number."
     :unknown_painter => "One of those names isn't a painter's. Tonight's crew are {crew}."
-    :not_on_shift(painter) => "{painter.title} had the night off. Tonight's crew are {crew}."
-    :named_twice(painter) => "{painter.title} only came through once."
+    :not_on_shift(person) => "{person.title} had the night off. Tonight's crew are {crew}."
+    :named_twice(person) => "{person.title} only came through once."
     :left_out(painters) => "Name the whole crew on one line. You left out {names(painters)}."
   }
 }
 
-fn names(painters: [Painter]) -> Text { listed(painters.map(painter => "{painter.title}")) }
+fn names(painters: [Person]) -> Text { listed(painters.map(person => "{person.title}")) }
 
 fn listed(items: [Text]) -> Text {
   claim every item in items { result.contains(item) }

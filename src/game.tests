@@ -1,3 +1,4 @@
+import ./crew { Painter }
 import ./orders { all_orders }
 
 // The reply, with its line breaks and indents turned into single spaces.
@@ -7,7 +8,7 @@ fn Game.say(edit self, line: Str) -> Text {
   reply.words().list().join(" ")
 }
 
-fn typed(order: [Painter]) -> Text { order.map(painter => painter.title).join(" ") }
+fn typed(order: [Painter]) -> Text { order.map(painter => painter.title()).join(" ") }
 
 test "every order is played out, and only the true one wins" {
   set_time_limit(120s)
@@ -72,6 +73,8 @@ test "a slip in an answer is explained" {
   expect game.say("pim pim") == "Pim only came through once."
   expect game.say("tansy")
     == "Tansy had the night off. Tonight's crew are Bram, Ines, Odile and Pim."
+  expect game.say("greta")
+    == "Greta had the night off. Tonight's crew are Bram, Ines, Odile and Pim."
   expect game.respond("") is none
 }
 

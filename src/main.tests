@@ -31,7 +31,7 @@ test "doing as each ending says leads through every night in turn, and stops" wi
   with_game(() => {
     var arguments: Text? = ""
     for at, night in nights.all {
-      input = night.order.map(painter => painter.title).join(" ")
+      input = night.order.map(painter => painter.title()).join(" ")
       played = run_command(arguments else panic("there's no way on"), input: input)
       expect played.stderr == "" and played.stdout.contains("Night {at + 1} of")
       arguments = next_arguments(played.stdout).map(text => "{text}")

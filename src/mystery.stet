@@ -1,7 +1,7 @@
 // One night's case: the true order, and what the player has learned of it.
-import ./crew { Painter, Picture }
+import ./crew { Painter, Person, Picture }
 import ./deduction { are_enough, best_scrape, can_settle, can_settle_after, leaves_enough, narrow }
-import ./orders { Order, all_orders, has_no_repeats, is_order_of }
+import ./orders { Order, all_orders, has_no_namesakes, has_no_repeats, is_order_of }
 import ./stage { Flat, paint, scenery }
 
 // `beneath` is none if the flat has only ever had one coat.
@@ -47,7 +47,7 @@ pub type Mystery {
 pub spec fn Mystery.truth(self) -> [Painter] { @answer }
 
 spec fn is_alphabetical(crew: [Painter]) -> Bool {
-  every i in 0..crew.size, j in 0..i { Int(crew[j]) < Int(crew[i]) }
+  every i in 0..crew.size, j in 0..i { Int(crew[j].person) < Int(crew[i].person) }
 }
 
 // The player is never left to guess between two orders with no scrapes to spend.
@@ -63,13 +63,13 @@ pub type Unfair = painter_repeats | too_few_scrapes
 pub fn Mystery.open(answer: Order, scrapes: Size) -> Mystery {
   claim if succeeds { result.answer == answer and result.scrapes_left == scrapes }
   claim if succeeds { result.evidence.scrapes.is_empty() }
-  claim (fails :painter_repeats) == not has_no_repeats(answer)
+  claim (fails :painter_repeats) == not has_no_namesakes(answer)
 
   // The crew is listed alphabetically, so that the list gives nothing away.
-  crew = Painter.all.filter(painter => answer.has(painter))
+  crew = Person.all.filter_map(person => answer.first_where(painter => painter.person == person))
 
   // Each list has all of the other's painters, so without repeats neither is longer.
-  prove if has_no_repeats(answer) { is_order_of(answer, crew) } by {
+  prove if has_no_namesakes(answer) { is_order_of(answer, crew) } by {
     pigeonhole(answer, painter => painter, crew)
     pigeonhole(crew, painter => painter, answer)
   }

@@ -1,13 +1,17 @@
+import ./company
+import ./crew { regulars }
+
 // Two other orders make the same scenery as this one. The desk and the examiner tell them apart.
-const truth: Order = [:pim, :hattie, :ines, :cosmo]
+const truth: Order = regulars([:pim, :hattie, :ines, :cosmo])
 
 expect Mystery.open(truth, 1) fails :too_few_scrapes
-expect Mystery.open([:odile, :ines], 5) fails :too_few_scrapes
-expect Mystery.open([:odile, :bram, :odile], 5) fails :painter_repeats
+expect Mystery.open(regulars([:odile, :ines]), 5) fails :too_few_scrapes
+expect Mystery.open(regulars([:odile, :bram, :odile]), 5) fails :painter_repeats
+expect Mystery.open([company.greta, company.other_greta], 5) fails :painter_repeats
 
 test "the evidence lists the crew alphabetically" {
   expect Mystery.open(truth, 2).evidence == Evidence {
-    crew: [:cosmo, :hattie, :ines, :pim],
+    crew: regulars([:cosmo, :hattie, :ines, :pim]),
     scenery: [:cake, :carousel, :brass_band, :boat, :brass_band],
     scrapes: [],
   }
@@ -30,11 +34,11 @@ test "one scrape can be wasted, but not a second that's needed" {
 
 test "a lookalike is ruled out by the scrape that shows the difference" {
   var mystery = Mystery.open(truth, 2)
-  rival: Order = [:hattie, :pim, :ines, :cosmo]
+  rival: Order = regulars([:hattie, :pim, :ines, :cosmo])
   expect mystery.judge(rival) == :lookalike
 
   seen = mystery.scrape(:desk)
   expect mystery.judge(rival) == :against(seen)
-  expect mystery.judge([:cosmo, :hattie, :ines, :pim]) == :other_scenery
+  expect mystery.judge(regulars([:cosmo, :hattie, :ines, :pim])) == :other_scenery
   expect mystery.judge(truth) == :right
 }

@@ -73,7 +73,7 @@ test "every night has a carousel, a band and one cake that several could have pa
 test "the crew is listed alphabetically, which is never the answer" {
   night = all[each(0..all.size)]
   crew = Mystery.open(night.order, night.scrapes).evidence.crew
-  expect crew == night.order.sorted_by(painter => painter.title)
+  expect crew == night.order.sorted_by(painter => painter.title())
   expect crew != night.order
 }
 

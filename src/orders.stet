@@ -4,17 +4,22 @@ import ./crew { Painter }
 pub type Order = List<Painter>
 
 // Whether these are painters from the crew, with nobody twice.
-pub spec fn is_drawn_from(order: [Painter], crew: [Painter]) -> Bool {
+pub spec fn is_drawn_from<T: Exact + Equal>(order: [T], crew: [T]) -> Bool {
   (every i in 0..order.size { crew.has(order[i]) }) and has_no_repeats(order)
 }
 
 // Whether the whole crew comes through, once each.
-pub spec fn is_order_of(order: [Painter], crew: [Painter]) -> Bool {
+pub spec fn is_order_of<T: Exact + Equal>(order: [T], crew: [T]) -> Bool {
   order.size == crew.size and is_drawn_from(order, crew)
 }
 
 pub spec fn has_no_repeats<T: Exact + Equal>(items: [T]) -> Bool {
   every i in 0..items.size, j in 0..i { items[i] != items[j] }
+}
+
+// Whether nobody is there twice, even with other habits.
+pub spec fn has_no_namesakes(painters: [Painter]) -> Bool {
+  every i in 0..painters.size, j in 0..i { painters[i].person != painters[j].person }
 }
 
 pub fn all_orders(crew: [Painter]) -> List<Order> {

@@ -18,7 +18,7 @@ data Sitting {
 fn sit_down(number: Int) -> Sitting {
   game = Game.new(number)
   board = reader.read_board(game.opening())
-  truth = board.outcome(nights.all[number - 1].order.map(painter => "{painter.title}"))
+  truth = board.outcome(nights.all[number - 1].order.map(painter => "{painter.title()}"))
   fitting = board.every_outcome().filter(outcome => outcome.scenery == board.new_scenery)
   Sitting { game, board, truth, fitting }
 }
@@ -205,10 +205,10 @@ test "the opening shows the painters who came, all of their habits, and the scen
   expect board.scrapes == night.scrapes
 
   var habits = List<Habit>()
-  for painter in night.order.sorted_by(painter => painter.title) {
+  for painter in night.order.sorted_by(painter => painter.title()) {
     for from in Picture.all {
       to = habit(painter, from) else continue
-      habits.push(Habit { painter: painter.title, from: from.noun, to: to.noun })
+      habits.push(Habit { painter: painter.title(), from: from.noun, to: to.noun })
     }
   }
 
