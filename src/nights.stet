@@ -1,9 +1,6 @@
 // The cases, from easiest to hardest. This file gives the answers away.
 import ./crew { regulars }
-import ./orders { Order }
-
-// Each night allows one scrape more than a perfect player might need.
-pub data Night { order: Order, scrapes: Size }
+import ./roster { Night }
 
 pub const all: List<Night> = [
   Night { order: regulars([:ines, :pim, :bram, :odile]), scrapes: 2 },

@@ -1,6 +1,7 @@
 // Checks every night against a plain model, which shares only the table of habits with the game.
 import ./crew { Painter, Picture, habit }
 import ./mystery { Evidence, Mystery }
+import ./orders { Order }
 import ./stage { Flat, cake_painter }
 
 data Coat { picture: Picture, painter: Painter? }
