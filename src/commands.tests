@@ -91,8 +91,9 @@ test "an answer is accepted just when it has the whole crew" {
 }
 
 // A run of initials could spell a command or a word that's skipped.
-test "every order of every night can be typed as initials" {
-  crew = nights.all[each(0..nights.all.size)].order
+// slow/every_order.py does this for the whole year.
+test "every order of the first twelve nights can be typed as initials" {
+  crew = each(nights.first_twelve).order
   evidence = Evidence { crew, scenery: stage.scenery(crew), scrapes: [] }
   for order in all_orders(crew) {
     initials = order.map(painter => painter.title().first_bytes(1))

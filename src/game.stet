@@ -12,7 +12,7 @@ import ./story
 
 const columns = 78.0
 
-pub type NightNumber = Int where 1 <= it <= nights.all.size, "must be from 1 to 12"
+pub type NightNumber = Int where 1 <= it <= nights.all.size, "must be from 1 to 365"
 
 pub type Game {
   number: NightNumber,

@@ -10,9 +10,10 @@ fn Game.say(edit self, line: Str) -> Text {
 
 fn typed(order: [Painter]) -> Text { order.map(painter => painter.title()).join(" ") }
 
+// slow/every_order.py does this for the whole year.
 test "every order is played out, and only the true one wins" {
   set_time_limit(120s)
-  number = each(1..=nights.all.size)
+  number = each(1..=12)
   start = Game.new(number)
   for order in all_orders(start.mystery.evidence.crew) {
     var game = copy start
@@ -26,11 +27,11 @@ test "every order is played out, and only the true one wins" {
 
 test "the toast goes to whoever painted the cake" {
   bakers = "Bram Pim Hattie Pim Wendell Bram Bram Wendell Hattie Pim Hattie Wendell".words().list()
-  number = each(1..=nights.all.size)
+  number = each(1..=12)
   var game = Game.new(number)
   reply = game.say(typed(nights.all[number - 1].order))
   expect reply.contains("To {bakers[number - 1]}, who painted the cake!")
-  expect reply.ends_with(if number == 12 { "Sleep well." } else { "again with {number + 1}." })
+  expect reply.ends_with("again with {number + 1}.")
 }
 
 test "the opening fits the screen, and doesn't give the order away" {

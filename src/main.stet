@@ -4,7 +4,7 @@ import ./game { Game, NightNumber }
 
 // Who Painted the Cake: work out the order in which a dream's scene painters came through.
 data Options {
-  night: NightNumber = 1,  // the case to play, from 1 (easiest) to 12
+  night: NightNumber = 1,  // the case to play, from 1 to 365
 }
 
 Options is cli.Cli { night as "NIGHT" }

@@ -7,7 +7,7 @@ test "the first night is played to its toast, and nothing is read after it" with
   with_game(() => {
     played = run_command("", input: "scrape cake\r\nInes Pim Bram Odile\r\nquit\r\n")
     expect played.exit_code == 0 and played.stderr == ""
-    expect played.stdout.starts_with("WHO PAINTED THE CAKE\nNight 1 of 12\n")
+    expect played.stdout.starts_with("WHO PAINTED THE CAKE\nNight 1 of 365\n")
     expect played.stdout.contains("on flat 4, and find a moon.")
     expect played.stdout.contains("\"To Bram, who painted the cake!")
     expect played.stdout.ends_with("night 2. To play it, run this again with 2.\n\n")
@@ -23,7 +23,7 @@ test "doing as the first ending says opens the second night" with scenarios {
   with_game(() => {
     played = run_command("", input: "ipbo\n")
     next = run_command(next_arguments(played.stdout) else panic("there's no way on"))
-    expect next.stderr == "" and next.stdout.contains("Night 2 of 12")
+    expect next.stderr == "" and next.stdout.contains("Night 2 of 365")
   })
 }
 
@@ -52,9 +52,9 @@ test "quitting, or the end of the input, gives nothing away" with scenarios {
 }
 
 test "a night that doesn't exist is refused" with scenarios {
-  night = each("0", "13")
+  night = each("0", "366")
   with_game(() => {
-    stderr = "cake: NIGHT: must be from 1 to 12 (see --help)\n"
+    stderr = "cake: NIGHT: must be from 1 to 365 (see --help)\n"
     expect run_command(night) == CommandResult { exit_code: 2, stderr }
   })
 }

@@ -1,8 +1,15 @@
-// The cases, from easiest to hardest. This file gives the answers away.
+// The cases. This file and nights.txt give the answers away.
 import ./crew { regulars }
-import ./roster { Night }
+import ./roster { Night, read_night }
 
-pub const all: List<Night> = [
+pub const all: List<Night> = first_twelve + composed.lines().map(line => read_night(line))
+
+// A line for each night from the 13th on, which src/compose found. Players know a night by its
+// number, so leave these as they are even if the composer changes.
+const composed: Str = embed "nights.txt"
+
+// These have no guests, and go from easiest to hardest.
+pub const first_twelve: List<Night> = [
   Night { order: regulars([:ines, :pim, :bram, :odile]), scrapes: 2 },
   Night { order: regulars([:hattie, :pim, :cosmo, :ines]), scrapes: 2 },
   Night { order: regulars([:pim, :ines, :hattie, :cosmo]), scrapes: 3 },

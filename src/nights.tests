@@ -28,11 +28,13 @@ fn permutations(crew: [Painter]) -> List<Order> {
   found
 }
 
+fn fits(order: [Painter], evidence: Evidence) -> Bool {
+  Flat.all.all(flat => coats(flat, order)[0].picture == evidence.scenery[Int(flat)])
+    and evidence.scrapes.all(seen => coats(seen.flat, order).get(1)?.picture == seen.beneath)
+}
+
 fn fitting_orders(evidence: Evidence) -> List<Order> {
-  permutations(evidence.crew).filter(order => {
-    Flat.all.map(flat => coats(flat, order)[0].picture) == evidence.scenery
-      and evidence.scrapes.all(seen => coats(seen.flat, order).get(1)?.picture == seen.beneath)
-  })
+  permutations(evidence.crew).filter(order => fits(order, evidence))
 }
 
 fn cake_painters(order: [Painter]) -> List<Painter> {
@@ -41,23 +43,24 @@ fn cake_painters(order: [Painter]) -> List<Painter> {
 }
 
 // Tries every series of scrapes. Wherever no more are allowed, only the answer may fit.
-fn explore(mystery: Mystery, answer: Order) {
+fn explore(mystery: Mystery, answer: Order, lookalikes: [Order]) {
   var is_dead_end = true
   for flat in Flat.all {
     var next = copy mystery
     _ = next.scrape(flat) catch _ { continue }
     is_dead_end = false
-    explore(next, answer)
+    explore(next, answer, lookalikes)
   }
 
-  fitting = fitting_orders(mystery.evidence)
+  fitting = lookalikes.filter(order => fits(order, mystery.evidence))
   expect mystery.is_settled() == (fitting == [answer])
   if is_dead_end { expect fitting == [answer] }
 }
 
 test "whichever flats are scraped, exactly one order fits in the end" {
   night = all[each(0..all.size)]
-  explore(Mystery.open(night.order, night.scrapes), night.order)
+  mystery = Mystery.open(night.order, night.scrapes)
+  explore(mystery, night.order, fitting_orders(mystery.evidence))
 }
 
 test "every night has a carousel, a band and one cake that several could have painted" {
@@ -85,6 +88,45 @@ test "every night has exactly one scrape to spare" {
 }
 
 test "no two nights look alike" {
-  expect Set.of(all.map(night => Mystery.open(night.order, night.scrapes).evidence)).size
-    == all.size
+  // A guest's habits under another name are still the same habits.
+  looks = all.map(night => {
+    habits = night.order.flat_map(painter => {
+      Picture.all.filter_map(from => habit(painter, from).map(to => "{from.noun} > {to.noun}"))
+    })
+
+    (habits.sorted(), Flat.all.map(flat => coats(flat, night.order)[0].picture))
+  })
+
+  expect Set.of(looks).size == all.size
+}
+
+expect all.size == 365
+
+test "the crews grow through the year, and always have two of the eight" {
+  number = each(13..=365)
+  crew = all[number - 1].order
+  expect crew.size == if number <= 100 { 5 } else if number <= 250 { 6 } else { 7 }
+
+  eight = "Bram Cosmo Hattie Ines Odile Pim Tansy Wendell".words().list()
+  expect crew.count(painter => eight.has(painter.title())) >= 2
+  expect Set.of(crew.map(painter => painter.title()[0])).size == crew.size
+  expect crew.all(painter => 2 <= Picture.all.count(from => habit(painter, from) is not none) <= 3)
+}
+
+// With the one to spare, that's just what a perfect player might need.
+test "a later night allows three scrapes, or four from night 341" {
+  number = each(13..=365)
+  expect all[number - 1].scrapes == if number < 341 { 3 } else { 4 }
+}
+
+test "at least four orders fit a later night, and no single scrape settles it" {
+  night = all[each(12..all.size)]
+  start = Mystery.open(night.order, night.scrapes)
+  lookalikes = fitting_orders(start.evidence)
+  expect lookalikes.size >= 4
+  for flat in Flat.all {
+    var mystery = copy start
+    _ = mystery.scrape(flat)
+    expect lookalikes.count(order => fits(order, mystery.evidence)) > 1
+  }
 }

@@ -220,6 +220,15 @@ test "the opening shows the painters who came, all of their habits, and the scen
 
 test "after any scrapes, every hint, scrape and answer gets the reply that the reader expects" {
   set_time_limit(120s)
-  sitting = sit_down(each(1..=nights.all.size))
+  sitting = sit_down(each(1..=12))
   sitting.explore(sitting.board.every_outcome())
+}
+
+// A large crew has too many orders to try after every scrape, so this tries all that fit the
+// scenery, and two more.
+test "so does every hint and scrape on the later nights, and every answer that's nearly right" {
+  set_time_limit(120s)
+  sitting = sit_down(each(13..=nights.all.size))
+  others = [sitting.board.crew, sitting.truth.order.reversed()]
+  sitting.explore(sitting.fitting + others.map(order => sitting.board.outcome(order)))
 }
