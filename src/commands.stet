@@ -1,13 +1,23 @@
 // Reads a line that the player typed.
 import ./crew { Painter, Person, Picture, people }
 import ./mystery { Evidence }
+import ./nights { NightNumber }
 import ./orders { Order, has_no_namesakes, has_no_repeats, is_order_of }
 import ./stage { Flat }
 
-pub type Command = scrape(Flat) | answer(Order) | look | hint | help | quit
+pub type Command =
+  | scrape(Flat)
+  | answer(Order)
+  | look
+  | hint
+  | help
+  | night(NightNumber)
+  | next
+  | quit
 
 pub type Mistake =
   | unknown_command
+  | unknown_night
   | unknown_flat
   | several_flats(Picture)
   | unknown_painter
@@ -32,6 +42,8 @@ pub fn parse(line: Str, evidence: Evidence) -> Command? {
     ["look" | "l"] => :look
     ["hint"] => :hint
     ["help" | "?"] => :help
+    ["next"] => :next
+    ["night", ..] => :night(parse_night(words[1..], lower))
     ["quit" | "q" | "exit"] => :quit
     ["scrape" | "s", ..] => :scrape(parse_flat(words[1..].join(" "), evidence))
     ["order", ..] => :answer(parse_order(words[1..], evidence.crew))
@@ -43,6 +55,15 @@ pub fn parse(line: Str, evidence: Evidence) -> Command? {
       :answer(parse_order(words, evidence.crew))
     }
   }
+}
+
+fn parse_night(words: [Str], line: Str) -> NightNumber {
+  [word] = words else fail Mistake.unknown_night
+
+  // Splitting the line dropped any sign or point, but -3 and .3 aren't night 3.
+  if line.contains("-{word}") or line.contains(".{word}") { fail Mistake.unknown_night }
+  number = word.to_int() else fail Mistake.unknown_night
+  NightNumber.of(number) else fail Mistake.unknown_night
 }
 
 // A flat goes by its number, by its old picture, or by a new picture that no other flat shows.

@@ -20,6 +20,15 @@ expect parsed("?") == :help
 expect parsed("q") == :quit
 expect parsed(each("dance", "look out", "gâteau")) fails :unknown_command
 
+expect parsed("Next") == :next
+expect parsed(each("night 40", "NIGHT  040", "night -> 40", "Then night 40.")) == :night(40)
+expect parsed("night 1") == :night(1) and parsed("night 365") == :night(365)
+
+test "night takes one number from 1 to 365, and nothing else" {
+  rest = each("", "0", "366", "2 3", "two", "2nd", "-3", ".3", "1.5", "18446744073709551617")
+  expect parsed("night {rest}") fails :unknown_night
+}
+
 test "a flat goes by its number or by either picture" {
   line = each("scrape 4", "s 4", "scrape flat 4", "Scrape the exam paper.", "s paper", "s boat")
   expect parsed(line) == :scrape(:exam_paper)
@@ -62,7 +71,7 @@ test "every painter has their own initial" {
 // So any order of any crew can be typed as initials, however they're spaced.
 test "no initial is a command, and no run of initials is a name or a word with another meaning" {
   commands: List<Text> =
-    "look l hint help ? quit q exit scrape s order".words().map(word => "{word}")
+    "look l hint help ? quit q exit scrape s order next night".words().map(word => "{word}")
   word = each(commands + fillers + Person.all.map(person => "{person.name}"))
   expect word.bytes.any(letter => Person.all.all(person => person.name[0] != letter))
 }

@@ -5,14 +5,12 @@ import ./commands { Mistake }
 import ./crew { Person, people }
 import ./dream
 import ./mystery { Mystery, Refusal, Scrape }
-import ./nights
+import ./nights { NightNumber }
 import ./orders { Order, has_no_repeats, is_order_of }
 import ./stage { Flat, cake_painter, made_a_cake, paint, picture_after }
 import ./story
 
 const columns = 78.0
-
-pub type NightNumber = Int where 1 <= it <= nights.all.size, "must be from 1 to 365"
 
 pub type Game {
   number: NightNumber,
@@ -72,11 +70,22 @@ pub fn Game.respond(edit self, line: Str) -> Text? {
     :look => @board()
     :hint => prose(@hint())
     :help => page([prose(story.rules), @instructions()])
+    :night(number) => @open(number)
+    :next if @is_last_night() => "This is the last night."
+    :next => @open(@number + 1)
     :quit => {
       @is_over = true
       "The crew drink to persons unknown. Good night."
     }
   }
+}
+
+fn Game.is_last_night(self) -> Bool { @number == nights.all.size }
+
+// The whole game is replaced, so nothing can carry over.
+fn Game.open(edit self, number: NightNumber) -> Text {
+  self = Game.new(number)
+  @opening()
 }
 
 fn Game.board(self) -> Text {
@@ -99,6 +108,8 @@ fn Game.instructions(self) -> Text {
       {example}
                   to name an order, first to last (initials will do)
       look        to see the habits and the scenery again
+      next        to go on to the next night
+      night 40    to go to any night, from 1 to {nights.all.size}
       hint, help, quit
     """
 }
@@ -243,6 +254,7 @@ fn Game.correction(self, mistake: Mistake) -> Text {
   crew = names(people(@mystery.evidence.crew))
   match mistake {
     :unknown_command => "That isn't a command or an order. Type help to see what is."
+    :unknown_night => "Which night? Give one number from 1 to {nights.all.size}."
     :unknown_flat => "Scrape which flat? Give one number from 1 to {Flat.all.size}."
     :several_flats(picture) => "More than one flat shows {picture.with_article}. Give its number."
     :unknown_painter => "One of those names isn't a painter's. Tonight's crew are {crew}."

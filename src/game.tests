@@ -139,3 +139,48 @@ test "help repeats the rules and the instructions, whose example is read as an o
   expect game.say(opening[7].lines()[2]).starts_with("The crew shut their eyes")
   expect not game.is_over
 }
+
+type Move = scrape_desk | scrape_paper | scrape_examiner | hint | guess | win | next | nonsense
+
+fn Game.line_for(self, move: Move) -> Text {
+  match move {
+    :scrape_desk => "scrape 1"
+    :scrape_paper => "scrape 4"
+    :scrape_examiner => "scrape 5"
+    :hint => "hint"
+    :guess => typed(@mystery.evidence.crew)
+    :win => typed(nights.all[@number - 1].order)
+    :next => "next"
+    :nonsense => "night owl"
+  }
+}
+
+test "a night opens the same whatever came before" (
+  start: NightNumber,
+  moves: List<Move>,
+  other: NightNumber,
+) {
+  var game = Game.new(start)
+  for move in moves {
+    _ = game.say(game.line_for(move))
+    if game.is_over { return }
+  }
+
+  tonight = game.number
+  (line, number) = each(("night {other}", other), ("night {tonight}", tonight))
+  expect game.respond(line) == Game.new(number).opening()
+  expect game == Game.new(number)
+}
+
+test "next opens the following night, until there's none" {
+  var game = Game.new(364)
+  _ = game.say("scrape 1")
+  expect game.respond("next") == Game.new(365).opening()
+  expect game == Game.new(365)
+
+  _ = game.say("scrape 1")
+  before = copy game
+  expect game.say("next") == "This is the last night."
+  expect game.say("night 366") == "Which night? Give one number from 1 to 365."
+  expect game == before
+}

@@ -1,6 +1,7 @@
 import cli
 import io
-import ./game { Game, NightNumber }
+import ./game { Game }
+import ./nights { NightNumber }
 
 // Who Painted the Cake: work out the order in which a dream's scene painters came through.
 data Options {

@@ -4,6 +4,8 @@ import ./roster { Night, read_night }
 
 pub const all: List<Night> = first_twelve + composed.lines().map(line => read_night(line))
 
+pub type NightNumber = Int where 1 <= it <= all.size, "must be from 1 to 365"
+
 // A line for each night from the 13th on, which src/compose found. Players know a night by its
 // number, so leave these as they are even if the composer changes.
 const composed: Str = embed "nights.txt"
