@@ -16,6 +16,7 @@ pub type Game {
   number: NightNumber,
   mystery: Mystery,
   turns_hinted: Size = 0,
+  pub readonly is_toasted: Bool = false,
   pub readonly is_over: Bool = false,
 }
   claim @mystery.truth() == nights.all[@number - 1].order
@@ -63,20 +64,24 @@ pub fn Game.respond(edit self, line: Str) -> Text? {
   // The toast only ever goes to the painter who really made the cake.
   claim before story.toast(painter) { made_a_cake(painter, (old @mystery).truth()) }
 
-  command = commands.parse(line, @mystery.evidence) catch e { return prose(@correction(e)) }
+  command = commands.parse(line, @mystery.evidence) catch e {
+    return if @is_toasted and e is not :unknown_night { @way_on() } else { prose(@correction(e)) }
+  }
+
   match try command {
-    :scrape(flat) => @scrape(flat)
-    :answer(order) => @answer(order)
-    :look => @board()
-    :hint => prose(@hint())
-    :help => page([prose(story.rules), @instructions()])
     :night(number) => @open(number)
     :next if @is_last_night() => "This is the last night."
     :next => @open(@number + 1)
     :quit => {
       @is_over = true
-      "The crew drink to persons unknown. Good night."
+      if @is_toasted { "Good night." } else { "The crew drink to persons unknown. Good night." }
     }
+    _ if @is_toasted => @way_on()
+    :scrape(flat) => @scrape(flat)
+    :answer(order) => @answer(order)
+    :look => @board()
+    :hint => prose(@hint())
+    :help => page([prose(story.rules), @instructions()])
   }
 }
 
@@ -176,7 +181,8 @@ fn Game.answer(edit self, order: Order) -> Text {
   performance = played_out(order)
   if @objection(order) is some(objection) { return page([performance, prose(objection)]) }
 
-  @is_over = true
+  @is_toasted = true
+  if @is_last_night() { @is_over = true }
   page([performance, @ending(order)])
 }
 
@@ -240,14 +246,18 @@ fn Game.differences(self, order: Order) -> List<Text> {
 fn Game.ending(self, order: Order) -> Text {
   painter = cake_painter(order) else panic("every night has exactly one cake")
   luck = if @mystery.is_settled() { "" } else { " You named it before your scrapes had proved it." }
-  onward = if @number < nights.all.size {
-    "The next case is night {@number + 1}. To play it, run this again with {@number + 1}."
-  } else {
-    "That was the last case. Sleep well."
-  }
-
-  paragraphs = ["That's the dream, and that's the order!{luck}"] + story.toast(painter) + [onward]
+  paragraphs =
+    ["That's the dream, and that's the order!{luck}"] + story.toast(painter) + [@way_on()]
   page(paragraphs.map(paragraph => prose(paragraph)))
+}
+
+// The toast's last line.
+fn Game.way_on(self) -> Text {
+  if @is_last_night() {
+    "That was the last case. Sleep well."
+  } else {
+    "Type next for night {@number + 1}, or quit."
+  }
 }
 
 fn Game.correction(self, mistake: Mistake) -> Text {

@@ -20,8 +20,8 @@ test "every order is played out, and only the true one wins" {
     reply = game.respond(typed(order)) else panic("there was no reply")
     expect reply.contains(charts.replay(order)) and reply.contains(dream.tell(order).join("\n"))
     expect reply.lines().all(row => row.size <= 78)
-    expect game.is_over == (order == nights.all[number - 1].order)
-    expect reply.contains("who painted the cake!") == game.is_over
+    expect game.is_toasted == (order == nights.all[number - 1].order)
+    expect reply.contains("who painted the cake!") == game.is_toasted
   }
 }
 
@@ -31,7 +31,7 @@ test "the toast goes to whoever painted the cake" {
   var game = Game.new(number)
   reply = game.say(typed(nights.all[number - 1].order))
   expect reply.contains("To {bakers[number - 1]}, who painted the cake!")
-  expect reply.ends_with("again with {number + 1}.")
+  expect reply.ends_with("Type next for night {number + 1}, or quit.")
 }
 
 test "the opening fits the screen, and doesn't give the order away" {
@@ -137,7 +137,7 @@ test "help repeats the rules and the instructions, whose example is read as an o
   opening = game.opening().split_text("\n\n").map(paragraph => "{paragraph}")
   expect game.respond("help") == "{opening[3]}\n\n{opening[7]}"
   expect game.say(opening[7].lines()[2]).starts_with("The crew shut their eyes")
-  expect not game.is_over
+  expect not game.is_toasted and not game.is_over
 }
 
 type Move = scrape_desk | scrape_paper | scrape_examiner | hint | guess | win | next | nonsense
@@ -183,4 +183,18 @@ test "next opens the following night, until there's none" {
   expect game.say("next") == "This is the last night."
   expect game.say("night 366") == "Which night? Give one number from 1 to 365."
   expect game == before
+}
+
+test "after the toast, a line that doesn't lead anywhere gets its last line again" {
+  var game = Game.new(1)
+  _ = game.say("ipbo")
+  toasted = copy game
+  line = each("look", "hint", "help", "scrape 4", "scrape 9", "ipbo", "obip", "pim", "tansy", "hi")
+  expect game.say(line) == "Type next for night 2, or quit."
+  expect game.say("night 0") == "Which night? Give one number from 1 to 365."
+  expect game.respond("the") is none
+  expect game == toasted and not game.is_over
+
+  expect game.say(each("quit", "q", "exit")) == "Good night."
+  expect game.is_over
 }

@@ -16,7 +16,7 @@ fn main() -> u8 {
   0
 }
 
-// Plays until the case is solved, the player quits or the input ends.
+// Plays until the last night is solved, the player quits or the input ends.
 fn play(take game: Game) {
   Console.print("{game.opening()}\n")
   var input = io.stdin()

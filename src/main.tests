@@ -3,41 +3,42 @@ import ./nights
 
 fn with_game(scene: fn()) { scenarios.run(main, autostart: false, scene) }
 
-test "the first night is played to its toast, and nothing is read after it" with scenarios {
+test "the first night is played to its toast, and nothing is read after quit" with scenarios {
   with_game(() => {
-    played = run_command("", input: "scrape cake\r\nInes Pim Bram Odile\r\nquit\r\n")
+    played = run_command("", input: "scrape cake\r\nInes Pim Bram Odile\r\nquit\r\nnext\r\n")
     expect played.exit_code == 0 and played.stderr == ""
     expect played.stdout.starts_with("WHO PAINTED THE CAKE\nNight 1 of 365\n")
     expect played.stdout.contains("on flat 4, and find a moon.")
     expect played.stdout.contains("\"To Bram, who painted the cake!")
-    expect played.stdout.ends_with("night 2. To play it, run this again with 2.\n\n")
+    expect played.stdout.ends_with("Type next for night 2, or quit.\n\n\nGood night.\n\n")
   })
-}
-
-// The arguments that the ending says to run the game again with.
-fn next_arguments(stdout: Str) -> Str? {
-  (try stdout.cut_text("run this again with ").1).cut('.').0
 }
 
 test "doing as the first ending says opens the second night" with scenarios {
   with_game(() => {
-    played = run_command("", input: "ipbo\n")
-    next = run_command(next_arguments(played.stdout) else panic("there's no way on"))
-    expect next.stderr == "" and next.stdout.contains("Night 2 of 365")
+    first = run_command("", input: "ipbo\n")
+    expect first.exit_code == 0 and first.stdout.ends_with("Type next for night 2, or quit.\n\n")
+    expect run_command("", input: "ipbo\nnext\n")
+      == CommandResult { stdout: "{first.stdout}\n{run_command("2").stdout}" }
   })
 }
 
+// Each night has to look just as it does when it's named on the command line.
 test "doing as each ending says leads through every night in turn, and stops" with scenarios {
+  set_time_limit(120s)
   with_game(() => {
-    var arguments: Text? = ""
+    var inputs = List<Text>(), outputs = List<Text>()
     for at, night in nights.all {
-      input = night.order.map(painter => painter.title()).join(" ")
-      played = run_command(arguments else panic("there's no way on"), input: input)
+      input = "hint\nscrape 1\n{night.order.map(painter => painter.title()).join(" ")}\n"
+      played = run_command("{at + 1}", input: input)
       expect played.stderr == "" and played.stdout.contains("Night {at + 1} of")
-      arguments = next_arguments(played.stdout).map(text => "{text}")
+      inputs.push(input)
+      outputs.push(played.stdout)
     }
 
-    expect arguments is none
+    year = run_command("", input: "{inputs.join("next\n")}night 1\n")
+    expect year == CommandResult { stdout: outputs.join("\n") }
+    expect year.stdout.ends_with("That was the last case. Sleep well.\n\n")
   })
 }
 

@@ -8,6 +8,7 @@ import ./reader {
 
 // A game in progress, beside what its player should have seen.
 data Sitting {
+  number: Int,
   game: Game,
   board: Board,
   truth: Outcome,
@@ -20,7 +21,7 @@ fn sit_down(number: Int) -> Sitting {
   board = reader.read_board(game.opening())
   truth = board.outcome(nights.all[number - 1].order.map(painter => "{painter.title()}"))
   fitting = board.every_outcome().filter(outcome => outcome.scenery == board.new_scenery)
-  Sitting { game, board, truth, fitting }
+  Sitting { number, game, board, truth, fitting }
 }
 
 // Returns the paragraphs of the reply.
@@ -86,9 +87,10 @@ fn Sitting.check_answer(self, guess: Outcome) {
   expect reply[2] == "The curtain rises."
   check_dream(reply[3], guess)
 
-  expect game.is_over == (guess.order == @truth.order)
+  expect game.is_toasted == (guess.order == @truth.order)
+  expect game.is_over == (game.is_toasted and @number == 365)
   ending = reply[4..].map(paragraph => unwrapped(paragraph))
-  if game.is_over { @check_toast(ending) } else { expect ending == [@objection(guess)] }
+  if game.is_toasted { @check_toast(ending) } else { expect ending == [@objection(guess)] }
 }
 
 fn Sitting.check_toast(self, ending: [Text]) {
@@ -98,6 +100,11 @@ fn Sitting.check_toast(self, ending: [Text]) {
   baker = @truth.painters[@truth.scenery.find("cake") else panic("there's no cake")]
   expect ending[2].starts_with("\"To {baker}, who painted the cake!")
   expect ending[3].starts_with("{baker} ")
+  if @number < 365 {
+    expect ending[4..] == ["Type next for night {@number + 1}, or quit."]
+  } else {
+    expect ending[4..] == ["That was the last case. Sleep well."]
+  }
 }
 
 fn Sitting.scenery_table(self) -> Text {

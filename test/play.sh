@@ -18,9 +18,13 @@ echo "scrape cake" >&3
 wait_for "find a moon"
 echo "Ines Pim Bram Odile" >&3
 wait_for "To Bram, who painted the cake!"
+echo "next" >&3
+wait_for "Night 2 of 365"
+echo "quit" >&3
+wait_for "Good night."
 wait $!
 
-# The largest night can still be won after a huge line, and bytes that aren't text.
+# A night can still be won after a huge line, and bytes that aren't text.
 {
   head -c 5000000 /dev/zero | tr '\0' p
   printf '\n\377\376\033[2J\n'
@@ -29,6 +33,17 @@ wait $!
 grep -q "Pim only came through once" out
 grep -q "That isn't a command" out
 grep -q "To Wendell, who painted the cake!" out
+
+# The largest crew opens within a second, and a huge number isn't a night.
+{
+  printf 'night '
+  head -c 5000000 /dev/zero | tr '\0' 9
+  printf '\nnext\n'
+} >huge
+timeout 1 "$PROGRAM" 365 </dev/null >out
+"$PROGRAM" 365 <huge >out
+grep -q "Which night?" out
+grep -q "This is the last night." out
 
 # Input that can't be read is reported, and isn't taken for the end of the game.
 status=0
