@@ -1,5 +1,6 @@
 import server/scenarios { CommandResult, run_command }
 import ./nights
+import ./samples
 
 fn with_game(scene: fn()) { scenarios.run(main, autostart: false, scene) }
 
@@ -72,4 +73,91 @@ test "each reply is printed whole and in turn, and a blank line gets none" with 
   with_game(() => {
     expect run_command("", input: lines.join("\n")) == CommandResult { stdout }
   })
+}
+
+// Expects just these screens, which are the opening and then each reply.
+fn check_sitting(arguments: Str, input: Str, shown: [Str]) {
+  stdout = "{shown.join("\n\n\n")}\n\n"
+  with_game(() => {
+    expect run_command(arguments, input: input) == CommandResult { stdout }
+  })
+}
+
+test "help lists the new commands, and next gives nothing away" with scenarios {
+  check_sitting("", "help\nnext\nquit\n", [
+    samples.opening_1,
+    samples.help_1,
+    samples.opening_2,
+    "The crew drink to persons unknown. Good night.",
+  ])
+}
+
+test "after the toast, only next, night and quit lead anywhere" with scenarios {
+  check_sitting("", "ipbo\nlook\n\nscrape 4\nipbo\nnight 0\nnext\nhint\nquit\n", [
+    samples.opening_1,
+    samples.early_toast_1,
+    "Type next for night 2, or quit.",
+    "Type next for night 2, or quit.",
+    "Type next for night 2, or quit.",
+    "Which night? Give one number from 1 to 365.",
+    samples.opening_2,
+    "Several orders still fit. They disagree about what's beneath flat 1.",
+    "The crew drink to persons unknown. Good night.",
+  ])
+}
+
+test "quitting after the toast says just good night" with scenarios {
+  check_sitting("1", "scrape cake\nipbo\nquit\nnext\n", [
+    samples.opening_1,
+    samples.scraped_cake_1,
+    samples.toast_1,
+    "Good night.",
+  ])
+}
+
+test "tonight can be opened afresh" with scenarios {
+  check_sitting("", "scrape 4\nhint\nhint\nnight 1\nhint\nscrape 4\nhint\n", [
+    samples.opening_1,
+    samples.scraped_cake_1,
+    "Only one order fits now. First came Ines.",
+    "Only one order fits now. First came Ines, then Pim.",
+    samples.opening_1,
+    "Several orders still fit. They disagree about what's beneath flat 4.",
+    samples.scraped_cake_1,
+    "Only one order fits now. First came Ines.",
+  ])
+}
+
+test "night opens any night after a toast" with scenarios {
+  check_sitting("12", "pthiwc\nhint\nNight 3\nlook\n", [
+    samples.opening_12,
+    samples.early_toast_12,
+    "Type next for night 13, or quit.",
+    samples.opening_3,
+    samples.board_3,
+  ])
+}
+
+test "a night that isn't one changes nothing" with scenarios {
+  check_sitting("", "scrape 4\nnight\nnight 366\nnight 2 3\nnight two\nlook\n", [
+    samples.opening_1,
+    samples.scraped_cake_1,
+    "Which night? Give one number from 1 to 365.",
+    "Which night? Give one number from 1 to 365.",
+    "Which night? Give one number from 1 to 365.",
+    "Which night? Give one number from 1 to 365.",
+    samples.scraped_board_1,
+  ])
+}
+
+test "initials stand only for tonight's crew" with scenarios {
+  check_sitting("", "hi\nHattie Ines\nip\nnight 2\nhi\nipbo\n", [
+    samples.opening_1,
+    "That isn't a command or an order. Type help to see what is.",
+    "Hattie had the night off. Tonight's crew are Bram, Ines, Odile and Pim.",
+    "Name the whole crew on one line. You left out Bram and Odile.",
+    samples.opening_2,
+    "Name the whole crew on one line. You left out Cosmo and Pim.",
+    "That isn't a command or an order. Type help to see what is.",
+  ])
 }

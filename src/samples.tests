@@ -1,0 +1,338 @@
+// Whole screens, as the owner wrote them. Each name ends with its night's number.
+
+pub const opening_1 = """
+  WHO PAINTED THE CAKE
+  Night 1 of 365
+
+  The sleeper was due another dream about exams, yet the curtain rose on a
+  carousel, a brass band and a gigantic cake. The night crew are throwing a
+  party and want to toast whoever painted that cake, but they all worked half
+  asleep and remember nothing.
+
+  On shift tonight: Bram, who is always hungry; Ines, who grew up on a pier;
+  Odile, who would rather be at sea; Pim, who only likes round things.
+
+  Each painter came through once, one after another, and repainted every flat
+  that they have a habit for. A flat can be painted over many times. Find the
+  order they came in, and you've found who painted the cake.
+
+  Habits (who turns what into what)
+    Bram   moon > cake         boat > drum
+    Ines   blackboard > whale  exam paper > boat  examiner > brass band
+    Odile  desk > boat         clock > moon
+    Pim    desk > carousel     boat > moon        drum > cake
+
+  Scenery
+    Flat     1         2      3           4           5
+    Old      desk      clock  blackboard  exam paper  examiner
+    Beneath  ?         ?      ?           ?           ?
+    New      carousel  moon   whale       cake        brass band
+
+  You have 2 scrapes left.
+
+  Type a line:
+    scrape 2    to see what's just beneath the top coat of flat 2
+    Bram Ines Odile Pim
+                to name an order, first to last (initials will do)
+    look        to see the habits and the scenery again
+    next        to go on to the next night
+    night 40    to go to any night, from 1 to 365
+    hint, help, quit
+  """
+
+pub const help_1 = """
+  Each painter came through once, one after another, and repainted every flat
+  that they have a habit for. A flat can be painted over many times. Find the
+  order they came in, and you've found who painted the cake.
+
+  Type a line:
+    scrape 2    to see what's just beneath the top coat of flat 2
+    Bram Ines Odile Pim
+                to name an order, first to last (initials will do)
+    look        to see the habits and the scenery again
+    next        to go on to the next night
+    night 40    to go to any night, from 1 to 365
+    hint, help, quit
+  """
+
+pub const opening_2 = """
+  WHO PAINTED THE CAKE
+  Night 2 of 365
+
+  The sleeper was due another dream about exams, yet the curtain rose on a
+  carousel, a brass band and a gigantic cake. The night crew are throwing a
+  party and want to toast whoever painted that cake, but they all worked half
+  asleep and remember nothing.
+
+  On shift tonight: Cosmo, who sleeps on the ladder; Hattie, who wears two
+  nightcaps; Ines, who grew up on a pier; Pim, who only likes round things.
+
+  Each painter came through once, one after another, and repainted every flat
+  that they have a habit for. A flat can be painted over many times. Find the
+  order they came in, and you've found who painted the cake.
+
+  Habits (who turns what into what)
+    Cosmo   clock > carousel    drum > moon        whale > brass band
+    Hattie  desk > drum         examiner > whale   carousel > cake
+    Ines    blackboard > whale  exam paper > boat  examiner > brass band
+    Pim     desk > carousel     boat > moon        drum > cake
+
+  Scenery
+    Flat     1     2         3           4           5
+    Old      desk  clock     blackboard  exam paper  examiner
+    Beneath  ?     ?         ?           ?           ?
+    New      cake  carousel  whale       boat        brass band
+
+  You have 2 scrapes left.
+
+  Type a line:
+    scrape 2    to see what's just beneath the top coat of flat 2
+    Cosmo Hattie Ines Pim
+                to name an order, first to last (initials will do)
+    look        to see the habits and the scenery again
+    next        to go on to the next night
+    night 40    to go to any night, from 1 to 365
+    hint, help, quit
+  """
+
+pub const early_toast_1 = """
+  The crew shut their eyes and go through it again.
+
+    Old     desk      clock  blackboard  exam paper  examiner
+    Ines    .         .      whale       boat        brass band
+    Pim     carousel  .      .           moon        .
+    Bram    .         .      .           cake        .
+    Odile   .         moon   .           .           .
+    Result  carousel  moon   whale       cake        brass band
+
+  The curtain rises.
+
+  The sleeper sits down at a carousel.
+      A cleverer child's answers go by once a minute.
+  High on the wall, a moon counts off the minutes.
+      There are two weeks to go.
+  The questions are chalked on a whale.
+      It dives, taking the algebra with it.
+  The sleeper turns over a cake and begins.
+      At last, a subject with some layers to it.
+  Down the aisle comes a brass band, looking for cheats.
+      It calls for silence, in B flat.
+  Then everybody sings, and the sleeper wakes with crumbs on the pillow.
+
+  That's the dream, and that's the order! You named it before your scrapes had
+  proved it.
+
+  The stage manager climbs on a paint tin and raises a mug of cocoa.
+
+  "To Bram, who painted the cake! We were asked for an exam, and we got it wrong
+  in just the right order. May the sleeper never find out what was on the paper,
+  and may we all do our best work with our eyes shut. Many happy returns!"
+
+  Bram says it only looked like it needed icing, and asks if there's any left.
+
+  Type next for night 2, or quit.
+  """
+
+pub const scraped_cake_1 = """
+  You scrape a corner of the cake on flat 4, and find a moon.
+
+    Flat     1         2      3           4           5
+    Old      desk      clock  blackboard  exam paper  examiner
+    Beneath  ?         ?      ?           moon        ?
+    New      carousel  moon   whale       cake        brass band
+
+  You have 1 scrape left.
+  """
+
+pub const toast_1 = """
+  The crew shut their eyes and go through it again.
+
+    Old     desk      clock  blackboard  exam paper  examiner
+    Ines    .         .      whale       boat        brass band
+    Pim     carousel  .      .           moon        .
+    Bram    .         .      .           cake        .
+    Odile   .         moon   .           .           .
+    Result  carousel  moon   whale       cake        brass band
+
+  The curtain rises.
+
+  The sleeper sits down at a carousel.
+      A cleverer child's answers go by once a minute.
+  High on the wall, a moon counts off the minutes.
+      There are two weeks to go.
+  The questions are chalked on a whale.
+      It dives, taking the algebra with it.
+  The sleeper turns over a cake and begins.
+      At last, a subject with some layers to it.
+  Down the aisle comes a brass band, looking for cheats.
+      It calls for silence, in B flat.
+  Then everybody sings, and the sleeper wakes with crumbs on the pillow.
+
+  That's the dream, and that's the order!
+
+  The stage manager climbs on a paint tin and raises a mug of cocoa.
+
+  "To Bram, who painted the cake! We were asked for an exam, and we got it wrong
+  in just the right order. May the sleeper never find out what was on the paper,
+  and may we all do our best work with our eyes shut. Many happy returns!"
+
+  Bram says it only looked like it needed icing, and asks if there's any left.
+
+  Type next for night 2, or quit.
+  """
+
+pub const opening_12 = """
+  WHO PAINTED THE CAKE
+  Night 12 of 365
+
+  The sleeper was due another dream about exams, yet the curtain rose on a
+  carousel, a brass band and a gigantic cake. The night crew are throwing a
+  party and want to toast whoever painted that cake, but they all worked half
+  asleep and remember nothing.
+
+  On shift tonight: Cosmo, who sleeps on the ladder; Hattie, who wears two
+  nightcaps; Ines, who grew up on a pier; Pim, who only likes round things;
+  Tansy, who snores in tune; Wendell, who has a history with geese.
+
+  Each painter came through once, one after another, and repainted every flat
+  that they have a habit for. A flat can be painted over many times. Find the
+  order they came in, and you've found who painted the cake.
+
+  Habits (who turns what into what)
+    Cosmo    clock > carousel    drum > moon        whale > brass band
+    Hattie   desk > drum         examiner > whale   carousel > cake
+    Ines     blackboard > whale  exam paper > boat  examiner > brass band
+    Pim      desk > carousel     boat > moon        drum > cake
+    Tansy    drum > brass band   whale > boat       carousel > goose
+    Wendell  clock > drum        boat > carousel    goose > cake
+
+  Scenery
+    Flat     1     2      3           4           5
+    Old      desk  clock  blackboard  exam paper  examiner
+    Beneath  ?     ?      ?           ?           ?
+    New      cake  moon   brass band  carousel    brass band
+
+  You have 3 scrapes left.
+
+  Type a line:
+    scrape 2    to see what's just beneath the top coat of flat 2
+    Cosmo Hattie Ines Pim Tansy Wendell
+                to name an order, first to last (initials will do)
+    look        to see the habits and the scenery again
+    next        to go on to the next night
+    night 40    to go to any night, from 1 to 365
+    hint, help, quit
+  """
+
+pub const early_toast_12 = """
+  The crew shut their eyes and go through it again.
+
+    Old      desk      clock  blackboard  exam paper  examiner
+    Pim      carousel  .      .           .           .
+    Tansy    goose     .      .           .           .
+    Hattie   .         .      .           .           whale
+    Ines     .         .      whale       boat        .
+    Wendell  cake      drum   .           carousel    .
+    Cosmo    .         moon   brass band  .           brass band
+    Result   cake      moon   brass band  carousel    brass band
+
+  The curtain rises.
+
+  The sleeper sits down at a cake.
+      Both elbows sink in as far as the jam.
+  High on the wall, a moon counts off the minutes.
+      There are two weeks to go.
+  The questions are chalked on a brass band.
+      Part two has marched off to the park.
+  The sleeper turns over a carousel and begins.
+      The horses paddle politely in the air.
+  Down the aisle comes a brass band, looking for cheats.
+      It calls for silence, in B flat.
+  Then everybody sings, and the sleeper wakes with crumbs on the pillow.
+
+  That's the dream, and that's the order! You named it before your scrapes had
+  proved it.
+
+  The stage manager climbs on a paint tin and raises a mug of cocoa.
+
+  "To Wendell, who painted the cake! We were asked for an exam, and we got it
+  wrong in just the right order. May the sleeper never find out what was on the
+  paper, and may we all do our best work with our eyes shut. Many happy
+  returns!"
+
+  Wendell says that the goose knows what it did.
+
+  Type next for night 13, or quit.
+  """
+
+pub const opening_3 = """
+  WHO PAINTED THE CAKE
+  Night 3 of 365
+
+  The sleeper was due another dream about exams, yet the curtain rose on a
+  carousel, a brass band and a gigantic cake. The night crew are throwing a
+  party and want to toast whoever painted that cake, but they all worked half
+  asleep and remember nothing.
+
+  On shift tonight: Cosmo, who sleeps on the ladder; Hattie, who wears two
+  nightcaps; Ines, who grew up on a pier; Pim, who only likes round things.
+
+  Each painter came through once, one after another, and repainted every flat
+  that they have a habit for. A flat can be painted over many times. Find the
+  order they came in, and you've found who painted the cake.
+
+  Habits (who turns what into what)
+    Cosmo   clock > carousel    drum > moon        whale > brass band
+    Hattie  desk > drum         examiner > whale   carousel > cake
+    Ines    blackboard > whale  exam paper > boat  examiner > brass band
+    Pim     desk > carousel     boat > moon        drum > cake
+
+  Scenery
+    Flat     1     2         3           4           5
+    Old      desk  clock     blackboard  exam paper  examiner
+    Beneath  ?     ?         ?           ?           ?
+    New      cake  carousel  brass band  boat        brass band
+
+  You have 3 scrapes left.
+
+  Type a line:
+    scrape 2    to see what's just beneath the top coat of flat 2
+    Cosmo Hattie Ines Pim
+                to name an order, first to last (initials will do)
+    look        to see the habits and the scenery again
+    next        to go on to the next night
+    night 40    to go to any night, from 1 to 365
+    hint, help, quit
+  """
+
+pub const board_3 = """
+  Habits (who turns what into what)
+    Cosmo   clock > carousel    drum > moon        whale > brass band
+    Hattie  desk > drum         examiner > whale   carousel > cake
+    Ines    blackboard > whale  exam paper > boat  examiner > brass band
+    Pim     desk > carousel     boat > moon        drum > cake
+
+  Scenery
+    Flat     1     2         3           4           5
+    Old      desk  clock     blackboard  exam paper  examiner
+    Beneath  ?     ?         ?           ?           ?
+    New      cake  carousel  brass band  boat        brass band
+
+  You have 3 scrapes left.
+  """
+
+pub const scraped_board_1 = """
+  Habits (who turns what into what)
+    Bram   moon > cake         boat > drum
+    Ines   blackboard > whale  exam paper > boat  examiner > brass band
+    Odile  desk > boat         clock > moon
+    Pim    desk > carousel     boat > moon        drum > cake
+
+  Scenery
+    Flat     1         2      3           4           5
+    Old      desk      clock  blackboard  exam paper  examiner
+    Beneath  ?         ?      ?           moon        ?
+    New      carousel  moon   whale       cake        brass band
+
+  You have 1 scrape left.
+  """
