@@ -1,7 +1,7 @@
 // One sitting of the game. It takes the player's lines, and returns what to print.
 import unicode/wrapping
 import ./charts
-import ./commands { Mistake }
+import ./commands { Command, Mistake }
 import ./crew { Person, people }
 import ./dream
 import ./mystery { Mystery, Refusal, Scrape }
@@ -24,6 +24,7 @@ pub type Game {
 
 pub fn Game.new(number: NightNumber) -> Game {
   claim result.number == number and not result.is_over and result.turns_hinted == 0
+  claim not result.is_toasted and result.mystery.evidence.scrapes.is_empty()
   claim result.mystery.scrapes_left == nights.all[number - 1].scrapes
 
   night = nights.all[number - 1]
@@ -44,21 +45,15 @@ pub fn Game.opening(self) -> Text {
 
 // Returns none for a blank line.
 pub fn Game.respond(edit self, line: Str) -> Text? {
-  // The game ends at the true order or on quit, and only a scrape can cost one.
+  // A line that isn't understood changes nothing.
   claim if commands.parse(line, old @mystery.evidence) returns some(command) {
-    @is_over
-        == (old @is_over
-          or command is :quit
-          or command is :answer(order) and order == @mystery.truth())
-      and (command is :scrape(_) or identical(@mystery, old @mystery))
+    match (old self).destination(command) {
+      // A night that's opened is just as it would be in a new sitting.
+      some(number) => identical(self, Game.new(number)) and result == Game.new(number).opening()
+      none => is_next_move(command, old self, self)
+    }
   } else {
     identical(self, old self)
-  }
-
-  // A scrape touches only the flat that was named, and only a hint moves the hints on.
-  claim if commands.parse(line, old @mystery.evidence) returns some(command) {
-    (command is :hint or @turns_hinted == old @turns_hinted)
-      and if command is :scrape(flat) { is_scraped_or_refused(flat, old @mystery, @mystery) }
   }
 
   // The toast only ever goes to the painter who really made the cake.
@@ -82,6 +77,33 @@ pub fn Game.respond(edit self, line: Str) -> Text? {
     :look => @board()
     :hint => prose(@hint())
     :help => page([prose(story.rules), @instructions()])
+  }
+}
+
+// The night that this command opens, if any.
+spec fn Game.destination(self, command: Command) -> Int? {
+  match command {
+    :night(number) => number
+    :next if @number < 365 => @number + 1
+    else => none
+  }
+}
+
+// What a command may do if it doesn't open a night.
+spec fn is_next_move(command: Command, before: Game, after: Game) -> Bool {
+  if command is :quit { return identical(after, Game { ..before, is_over: true }) }
+  if before.is_toasted { return identical(after, before) }
+  match command {
+    // Just the true order is toasted, and that only ends the game on the last night.
+    :answer(order) if order == before.mystery.truth() => identical(after, Game {
+      ..before,
+      is_toasted: true,
+      is_over: before.is_over or before.number == 365,
+    })
+    :scrape(flat) => identical(after, Game { ..before, mystery: after.mystery })
+      and is_scraped_or_refused(flat, before.mystery, after.mystery)
+    :hint => identical(after, Game { ..before, turns_hinted: after.turns_hinted })
+    else => identical(after, before)
   }
 }
 

@@ -66,7 +66,7 @@ pub fn Mystery.open(answer: Order, scrapes: Size) -> Mystery {
   claim (fails :painter_repeats) == not has_no_namesakes(answer)
 
   // The crew is listed alphabetically, so that the list gives nothing away.
-  crew = Person.all.filter_map(person => answer.first_where(painter => painter.person == person))
+  crew = alphabetical(answer)
 
   // Each list has all of the other's painters, so without repeats neither is longer.
   prove if has_no_namesakes(answer) { is_order_of(answer, crew) } by {
@@ -80,6 +80,30 @@ pub fn Mystery.open(answer: Order, scrapes: Size) -> Mystery {
   if not can_settle(suspects, scrapes) { fail Unfair.too_few_scrapes }
 
   Mystery { answer, evidence, scrapes_left: scrapes, suspects }
+}
+
+// Anyone who's there twice is only listed once.
+fn alphabetical(painters: [Painter]) -> List<Painter> {
+  claim is_alphabetical(result)
+  claim every painter in result { painters.has(painter) }
+  claim if has_no_namesakes(painters) {
+    every painter in painters { result.has(painter) }
+  }
+
+  var listed = List<Painter>()
+  for at, person in Person.all {
+    invariant is_alphabetical(listed)
+    invariant every painter in listed { painters.has(painter) and Int(painter.person) < at }
+    invariant if has_no_namesakes(painters) {
+      every painter in painters { Int(painter.person) >= at or listed.has(painter) }
+    }
+
+    if painters.first_where(painter => painter.person == person) is some(found) {
+      listed.push(found)
+    }
+  }
+
+  listed
 }
 
 pub fn Evidence.scrape_of(self, flat: Flat) -> Scrape? {
