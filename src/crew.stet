@@ -103,3 +103,13 @@ table regular_habit(person: Person, picture: Picture) -> Picture? {
 
 // A new coat always changes the picture, so a scrape never shows the same one again.
 claim every painter: Painter, picture: Picture { habit(painter, picture) != picture }
+
+// The eight have the same habits on every night.
+claim every a: Painter, b: Painter, picture: Picture {
+  if a.person == b.person and not a.person.is_guest { habit(a, picture) == habit(b, picture) }
+}
+
+// Everyone has two or three habits.
+claim every painter: Painter {
+  2 <= Picture.all.count(picture => habit(painter, picture) is not none) <= 3
+}

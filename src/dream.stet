@@ -1,5 +1,5 @@
 // Tells the dream that an order makes. Each flat keeps its part in the exam, whatever it now shows.
-import ./crew { Painter, Picture }
+import ./crew { Painter, Picture, habit }
 import ./stage { Flat, paint, picture_after, scenery }
 
 // Returns a couplet for each flat, and a line for waking up.
@@ -28,7 +28,11 @@ fn scene(flat: Flat, picture: Picture) -> Text {
   if mishap(flat, picture) is some(rest) { "{opening}\n    {rest}" } else { opening }
 }
 
-// There's one for every picture that can be painted, on each flat.
+// Whatever anyone paints on a flat, the dream has a joke for it.
+claim every flat: Flat, painter: Painter, found: Picture {
+  if habit(painter, found) is some(picture) { mishap(flat, picture) is not none }
+}
+
 table mishap(flat: Flat, picture: Picture) -> Str? {
   :desk       | :moon       => "The pencils keep drifting off."
   :desk       | :boat       => "Candidates may not leave until high tide."

@@ -22,6 +22,10 @@ pub type Game {
   claim @mystery.truth() == nights.all[@number - 1].order
   claim @turns_hinted <= @mystery.truth().size
 
+  // No single scrape settles any night after the twelfth.
+  claim if @number > 12 and @mystery.evidence.scrapes.size <= 1 { not @mystery.is_settled() }
+  claim if @number > 12 and @mystery.evidence.scrapes.is_empty() { @mystery.outlasts_any_scrape() }
+
 pub fn Game.new(number: NightNumber) -> Game {
   claim result.number == number and not result.is_over and result.turns_hinted == 0
   claim not result.is_toasted and result.mystery.evidence.scrapes.is_empty()
@@ -29,6 +33,10 @@ pub fn Game.new(number: NightNumber) -> Game {
 
   night = nights.all[number - 1]
   mystery = Mystery.open(night.order, night.scrapes) catch e { panic("a night is unfair: {e}") }
+  if number > nights.first_twelve.size and not mystery.outlasts_any_scrape() {
+    panic("one scrape would settle night {number}")
+  }
+
   Game { number, mystery }
 }
 

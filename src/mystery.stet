@@ -150,6 +150,7 @@ pub fn Mystery.scrape(edit self, flat: Flat) -> Scrape {
   claim if fails { identical(self, old self) }
   claim if fails reason { @is_true_refusal(reason, flat) }
   claim @answer == old @answer
+  claim if (old self).outlasts_any_scrape() { not @is_settled() }
   claim @evidence.crew == old @evidence.crew and @evidence.scenery == old @evidence.scenery
   claim if succeeds {
     result.flat == flat
@@ -174,6 +175,11 @@ pub fn Mystery.is_settled(self) -> Bool {
   }
 
   @suspects.size == 1
+}
+
+// Whether another order would still fit after one more scrape, whichever flat that is.
+pub fn Mystery.outlasts_any_scrape(self) -> Bool {
+  Flat.all.all(flat => narrow(@suspects, flat, paint(flat, @answer).beneath).size > 1)
 }
 
 // A flat that's worth scraping, or none if the case is settled.

@@ -42,3 +42,8 @@ test "a lookalike is ruled out by the scrape that shows the difference" {
   expect mystery.judge(regulars([:cosmo, :hattie, :ines, :pim])) == :other_scenery
   expect mystery.judge(truth) == :right
 }
+
+test "whether one lucky scrape would do depends on which order is the true one" {
+  expect Mystery.open(truth, 2).outlasts_any_scrape()
+  expect not Mystery.open(regulars([:hattie, :pim, :ines, :cosmo]), 2).outlasts_any_scrape()
+}
