@@ -5,8 +5,8 @@ and a cake. Read the old scenery, the new scenery and the painters' habits, scra
 name the order in which the crew came through. Right or wrong, you're told the dream it makes.
 
     stet build -o tmp/cake
-    tmp/cake       # the first night, with four painters
-    tmp/cake 12    # the last of twelve, with six
+    tmp/cake        # the first night, with four painters
+    tmp/cake 365    # the last of the year, with seven
 
 | Type | To |
 |-|-|
@@ -14,15 +14,25 @@ name the order in which the crew came through. Right or wrong, you're told the d
 | `Odile Bram Ines Pim` or `obip` | name an order, first to last, as often as you like |
 | `look` | see the habits and the scenery again |
 | `hint` | hear which flat to scrape or, once only one order fits, who came next |
+| `next`, `night 40` | open the following night, or any night, afresh |
 | `help`, `quit` | read the rules, or leave |
 
 You can't scrape yourself into a corner. If a scrape could leave you too few to finish, the stage
-manager stops you, and you keep it. Nothing is saved. The answers are in src/nights.stet.
+manager stops you, and you keep it. From night 13, guests join the eight regulars, and one scrape
+is never enough. A guest's habits may differ from night to night, so read them afresh. After a
+toast you can play on, until night 365's. Nothing is saved.
+
+The answers are in src/nights.stet and src/nights.txt. The second has a line for each night from the
+13th, and was printed by the program in src/compose, which takes several minutes:
+
+    stet build src/compose/main.stet -o tmp/compose
+    tmp/compose 13 365
 
 ## What's proved
 The case:
 - A flat shows just what the habits make of it, for any order, true or not. What's beneath is what
   the last painter to repaint it found there.
+- Everyone has two or three habits, and the eight regulars have the same ones on every night.
 - The crew is just the painters of the true order, once each. The new scenery and every scrape
   agree with that order.
 - The game counts a case as settled just when no other order of that crew fits the scenery and
@@ -32,15 +42,22 @@ The case:
 - A scrape uncovers just the flat that you named, and costs one. A refused scrape changes nothing,
   and the reason that's picked for it is true. No other command costs a scrape.
 - The painters that you name are taken as an answer just when they're the whole crew, once each.
-  The true order ends the game, and no other does. The reason that's picked for a wrong one is true.
+  The true order wins the night, and no other does. A wrong one changes nothing, and the reason
+  that's picked for it is true.
 - If there's exactly one cake, its painter is found. Nobody else is picked for the toast.
+
+Playing on:
+- `night` and `next` leave the game just as if you'd started it on that night, whatever came before,
+  and the reply is just that night's opening. On night 365, `next` changes nothing.
+- Once you've won a night, nothing changes until you open a night or quit. Only `quit`, or winning
+  night 365, ends the game before the input does.
 
 What you're told, before it's padded into columns or wrapped:
 - A painter's row of habits has all of theirs, and no others.
 - The scenery table has each picture under its own flat. Beneath shows what a scrape found, and
   `?` for a flat that you haven't scraped.
 - A replay has a row for each turn, with just the coats that the painter added. The dream has a
-  scene for each flat, which names what the order left there.
+  scene for each flat, which names what the order left there. Whatever is painted has a joke.
 - While several orders fit, a hint names a flat that you may scrape, and that rules one of them out.
   After that, hints give the true order's first turns, one more each time.
 - The flats listed against a wrong order are just those that it gets wrong, with their real
@@ -50,15 +67,23 @@ The proofs take the tables of pictures and habits and the list of nights as give
 calls that return, so they don't rule out a panic.
 
 ## What's only checked or tested
-- That a night starts with enough scrapes is checked whenever it's opened, and that it has exactly
-  one cake is checked at the toast. Tests open all twelve, and check that each has a carousel, a
-  band and one cake that several could have painted.
+- That a night starts with enough scrapes, and that no single scrape settles one after the twelfth,
+  are checked whenever it's opened. Given that check, it's proved that such a night is still open
+  after your first scrape. That a night has exactly one cake is checked at the toast.
+- Tests open all 365 nights, so none of those checks can fail in play. They also check that each has
+  a carousel, a band, one cake that several could have painted and one scrape to spare, that no two
+  look alike, and that the later ones have the crews, scrapes and fitting orders that NOTES.md gives.
+  Nothing about the composer is proved, and the game doesn't rely on it.
 - Putting a screen together is only tested: which tables and sentences go on it, the columns, the
   wrapping and the rest of the wording, such as a scrape's report and the toast. A model player
   (src/reader.tests) reads the habits and the scenery off the printed opening, and shares no code
   with the game. On every night, after every series of scrapes, src/screen.tests tries `look`, the
-  hints, each scrape and every order, and compares the replies with what that player works out. It
-  doesn't judge the jokes.
+  hints, each scrape and every order that fits the scenery, and compares the replies with what that
+  player works out. On the first twelve, it tries all the other orders too. It doesn't judge the
+  jokes.
+- slow/every_order.py types all 700,512 orders of the year into the built game, by names and by
+  initials. It checks their scenery, that only one wins each night, the width of every line, and
+  that each night opens within a second. The gate doesn't run it, so run it if the nights change.
 - That a refusal gives nothing away is tested there too, since the model player predicts each one
   from what it has seen.
-- Which command, flat or painter your words name is only tested, and so is printing the replies.
+- Which command, night, flat or painter your words name is only tested, and so is printing the replies.
