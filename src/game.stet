@@ -53,7 +53,7 @@ pub fn Game.opening(self) -> Text {
 
 // Returns none for a blank line.
 pub fn Game.respond(edit self, line: Str) -> Text? {
-  // A line that isn't understood changes nothing.
+  // A line opens a night, or makes one move in this one, or changes nothing.
   claim if commands.parse(line, old @mystery.evidence) returns some(command) {
     match (old self).destination(command) {
       // A night that's opened is just as it would be in a new sitting.

@@ -92,7 +92,6 @@ fn alphabetical(painters: [Painter]) -> List<Painter> {
 
   var listed = List<Painter>()
   for at, person in Person.all {
-    invariant is_alphabetical(listed)
     invariant every painter in listed { painters.has(painter) and Int(painter.person) < at }
     invariant if has_no_namesakes(painters) {
       every painter in painters { Int(painter.person) >= at or listed.has(painter) }
