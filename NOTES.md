@@ -1,8 +1,11 @@
 # Notes
 
 ## Open questions about the spec
-- Is `night -3` "one number from 1 to 365"? Elsewhere `-` and `.` count as spaces, but opening a
-  night throws away the one in hand, so we take `-3` and `.5` as numbers, and refuse them.
+- What should happen when `--scrapes` asks for fewer than a night needs? The ticket gives every
+  night that many, but rule 3 and SPEC.md say that the scrapes are always enough. We keep the rule:
+  such a night starts with the fewest that are enough, and shows that count. So `--scrapes 1` gives
+  two on nights 3 and 9 to 340, and `--scrapes 1` or `2` gives three from night 341. The other way
+  to keep the rule would be to refuse those nights, but then `next` couldn't get through the year.
 
 ## Rules that must always hold
 1. Painters never break a habit. Each repaints everything they have a habit for, and nothing else.
@@ -15,8 +18,10 @@
 5. Every night has a carousel, a brass band and one cake that several painters could have made, and
    the toast goes to the one who did.
 6. No single scrape settles any night after the twelfth.
-7. A night plays just the same however I reach it. Nothing carries over from another, or from an
-   earlier try.
+7. With the same `--scrapes`, or none, a night plays just the same however I reach it. Nothing
+   carries over from another, or from an earlier try.
+8. `--scrapes` changes no night's crew, habits, scenery or true order.
+9. The count of scrapes that I'm shown is the count that I have.
 
 ## Other rules
 - The evidence is the habits, the scenery and the scrapes. A wrong order is free, and isn't evidence.
@@ -31,12 +36,15 @@
 - Every picture that can be painted on a flat has its own joke. No line is wider than 78 columns.
 - The true order wins even before the scrapes have proved it, and the ending says that it was early.
 - A wrong order is told why: which flats differ, which scrape rules it out, or that it fits so far.
-- Each night allows one scrape more than a perfect player might need.
+- Without `--scrapes`, each night allows one scrape more than a perfect player might need.
+- `--scrapes` takes one whole number from 1 to 5, before or after the night. Anything else ends the
+  game with code 2 before it starts. Every night of the sitting starts with that many scrapes, or
+  with what a perfect player might need if that's more. The opening and `help` don't mention it.
 - Scraping a flat again repeats what was found, and costs nothing.
 - The crew is always listed alphabetically, which is never the answer.
 - `night 40` opens that night afresh at any time, even if it's tonight, and `next` opens the
-  following one. `night` with anything but one number from 1 to 365 is refused, and so is `next` on
-  night 365. A refusal changes nothing.
+  following one. `night` with anything but one number from 1 to 365 is refused, as `night -3` and
+  `night .3` are, and so is `next` on night 365. A refusal changes nothing.
 - After a toast, only `next`, `night` and `quit` work, and `quit` says just "Good night." Any other
   line that would have got a reply gets the toast's last line again.
 - The game ends with code 0 at night 365's toast, on `quit` or when the input ends. Leaving a night
