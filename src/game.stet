@@ -7,6 +7,7 @@ import ./dream
 import ./mystery { Mystery, Refusal, Scrape }
 import ./nights { NightNumber }
 import ./orders { Order, has_no_repeats, is_order_of }
+import ./roster { ScrapeCount }
 import ./stage { Flat, cake_painter, made_a_cake, paint, picture_after }
 import ./story
 
@@ -14,6 +15,7 @@ const columns = 78.0
 
 pub type Game {
   number: NightNumber,
+  chosen_scrapes: ScrapeCount?,  // This lasts for the sitting.
   mystery: Mystery,
   turns_hinted: Size = 0,
   pub readonly is_toasted: Bool = false,
@@ -26,18 +28,20 @@ pub type Game {
   claim if @number > 12 and @mystery.evidence.scrapes.size <= 1 { not @mystery.is_settled() }
   claim if @number > 12 and @mystery.evidence.scrapes.is_empty() { @mystery.outlasts_any_scrape() }
 
-pub fn Game.new(number: NightNumber) -> Game {
+pub fn Game.new(number: NightNumber, chosen_scrapes: ScrapeCount? = none) -> Game {
   claim result.number == number and not result.is_over and result.turns_hinted == 0
   claim not result.is_toasted and result.mystery.evidence.scrapes.is_empty()
-  claim result.mystery.scrapes_left == nights.all[number - 1].scrapes
+  claim result.chosen_scrapes == chosen_scrapes
+  claim result.mystery.scrapes_left == nights.all[number - 1].starting_scrapes(chosen_scrapes)
 
   night = nights.all[number - 1]
-  mystery = Mystery.open(night.order, night.scrapes) catch e { panic("a night is unfair: {e}") }
+  scrapes = night.starting_scrapes(chosen_scrapes)
+  mystery = Mystery.open(night.order, scrapes) catch e { panic("a night is unfair: {e}") }
   if number > nights.first_twelve.size and not mystery.outlasts_any_scrape() {
     panic("one scrape would settle night {number}")
   }
 
-  Game { number, mystery }
+  Game { number, chosen_scrapes, mystery }
 }
 
 pub fn Game.opening(self) -> Text {
@@ -56,8 +60,11 @@ pub fn Game.respond(edit self, line: Str) -> Text? {
   // A line opens a night, or makes one move in this one, or changes nothing.
   claim if commands.parse(line, old @mystery.evidence) returns some(command) {
     match (old self).destination(command) {
-      // A night that's opened is just as it would be in a new sitting.
-      some(number) => identical(self, Game.new(number)) and result == Game.new(number).opening()
+      // A night that's opened is just as it would be in a new sitting with the same choice.
+      some(number) => {
+        fresh = Game.new(number, old @chosen_scrapes)
+        identical(self, fresh) and result == fresh.opening()
+      }
       none => is_next_move(command, old self, self)
     }
   } else {
@@ -117,9 +124,9 @@ spec fn is_next_move(command: Command, before: Game, after: Game) -> Bool {
 
 fn Game.is_last_night(self) -> Bool { @number == nights.all.size }
 
-// The whole game is replaced, so nothing can carry over.
+// The whole game is replaced, so only the chosen count can carry over.
 fn Game.open(edit self, number: NightNumber) -> Text {
-  self = Game.new(number)
+  self = Game.new(number, @chosen_scrapes)
   @opening()
 }
 

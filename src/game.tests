@@ -159,8 +159,9 @@ test "a night opens the same whatever came before" (
   start: NightNumber,
   moves: List<Move>,
   other: NightNumber,
+  chosen: ScrapeCount?,
 ) {
-  var game = Game.new(start)
+  var game = Game.new(start, chosen)
   for move in moves {
     _ = game.say(game.line_for(move))
     if game.is_over { return }
@@ -168,8 +169,24 @@ test "a night opens the same whatever came before" (
 
   tonight = game.number
   (line, number) = each(("night {other}", other), ("night {tonight}", tonight))
-  expect game.respond(line) == Game.new(number).opening()
-  expect game == Game.new(number)
+  expect game.respond(line) == Game.new(number, chosen).opening()
+  expect game == Game.new(number, chosen)
+}
+
+test "a night that needs more than the chosen count gets just enough, and the next one doesn't" {
+  var game = Game.new(2, 1)
+  expect game.say("look").ends_with("You have 1 scrape left.")
+  expect game.say("next").contains("You have 2 scrapes left.")
+  expect game.say("next").contains("You have 1 scrape left.")
+  expect game.say("night 340").contains("You have 2 scrapes left.")
+  expect game.say("next").contains("You have 3 scrapes left.")
+  expect game.say("night 1").contains("You have 1 scrape left.")
+}
+
+test "five scrapes look beneath every flat" {
+  var game = Game.new(each(1..=nights.all.size), 5)
+  for flat in 1..=5 { expect game.say("scrape {flat}").starts_with("You scrape") }
+  expect game.say("look").ends_with("You have 0 scrapes left.")
 }
 
 test "next opens the following night, until there's none" {

@@ -6,8 +6,17 @@
 import ./crew { GuestHabits, Habit, Painter, Person, Picture, habit }
 import ./orders { Order }
 
-// Each night allows one scrape more than a perfect player might need.
+// `scrapes` is the usual count, which is one more than a perfect player might need.
 pub data Night { order: Order, scrapes: Size }
+
+pub type ScrapeCount = Int where 1 <= it <= 5, "must be from 1 to 5"
+
+// A player may choose the count, but never gets so few that they could be left to guess.
+pub fn Night.starting_scrapes(self, chosen: ScrapeCount?) -> Size {
+  count = chosen else return @scrapes
+  needed = @scrapes - 1
+  max(count, needed)
+}
 
 pub fn Night.line(self) -> Text {
   "{@scrapes} {@order.map(painter => painter_word(painter)).join(" ")}"
