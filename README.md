@@ -5,8 +5,9 @@ and a cake. Read the old scenery, the new scenery and the painters' habits, scra
 name the order in which the crew came through. Right or wrong, you're told the dream it makes.
 
     stet build -o tmp/cake
-    tmp/cake        # the first night, with four painters
-    tmp/cake 365    # the last of the year, with seven
+    tmp/cake                # the first night, with four painters
+    tmp/cake 365            # the last of the year, with seven
+    tmp/cake --scrapes 5    # enough scrapes to look beneath every flat
 
 | Type | To |
 |-|-|
@@ -21,6 +22,11 @@ You can't scrape yourself into a corner. If a scrape could leave you too few to 
 manager stops you, and you keep it. From night 13, guests join the eight regulars, and one scrape
 is never enough. A guest's habits may differ from night to night, so read them afresh. After a
 toast you can play on, until night 365's. Nothing is saved.
+
+A night usually gives you one scrape to spare. `--scrapes`, before or after the night, gives every
+night of the sitting a count of your own, from 1 to 5. You still never have to guess: a night that
+needs more than you asked for starts with the fewest that are enough, and shows that count. So
+`--scrapes 1` plays the whole year without the spare.
 
 The answers are in src/nights.stet and src/nights.txt. The second has a line for each night from the
 13th, and was printed by the program in src/compose, which takes several minutes:

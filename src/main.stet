@@ -2,17 +2,19 @@ import cli
 import io
 import ./game { Game }
 import ./nights { NightNumber }
+import ./roster { ScrapeCount }
 
 // Who Painted the Cake: work out the order in which a dream's scene painters came through.
 data Options {
   night: NightNumber = 1,  // the case to play, from 1 to 365
+  scrapes: ScrapeCount?,   // scrapes for each night, from 1 to 5 (more if a night needs them)
 }
 
-Options is cli.Cli { night as "NIGHT" }
+Options is cli.Cli { night as "NIGHT", scrapes as "--scrapes N" }
 
 fn main() -> u8 {
-  options = cli.read<Options>("cake") catch e { return cli.report(e) }
-  play(Game.new(options.night)) catch e { return io.report(1, "cake: {e}") }
+  options = cli.read<Options>("cake", reject_repeats: true) catch e { return cli.report(e) }
+  play(Game.new(options.night, options.scrapes)) catch e { return io.report(1, "cake: {e}") }
   0
 }
 

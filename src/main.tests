@@ -61,6 +61,30 @@ test "a night that doesn't exist is refused" with scenarios {
   })
 }
 
+test "anything but one count of scrapes from 1 to 5 is refused" with scenarios {
+  (arguments, complaint) = each(
+    ("--scrapes 0", "--scrapes: must be from 1 to 5"),
+    ("--scrapes 6", "--scrapes: must be from 1 to 5"),
+    ("--scrapes -1", "--scrapes: must be from 1 to 5"),
+    ("3 --scrapes two", "--scrapes has to be an integer"),
+    ("--scrapes 2.5", "--scrapes has to be an integer"),
+    ("3 --scrapes", "--scrapes needs a value after it: N"),
+    ("--scrapes 9 --scrapes 3", "--scrapes was given twice"),
+  )
+
+  with_game(() => {
+    stderr = "cake: {complaint} (see --help)\n"
+    expect run_command(arguments) == CommandResult { exit_code: 2, stderr }
+  })
+}
+
+test "--help lists --scrapes" with scenarios {
+  with_game(() => {
+    shown = run_command("--help")
+    expect shown.exit_code == 0 and shown.stdout.contains("--scrapes N")
+  })
+}
+
 test "each reply is printed whole and in turn, and a blank line gets none" with scenarios {
   lines: List<Text> = ["obip", "ibpo", "", "hint", "dance", "scrape 4", "look", "hint", "ipbo"]
   var game = Game.new(1)
@@ -160,4 +184,43 @@ test "initials stand only for tonight's crew" with scenarios {
     "Name the whole crew on one line. You left out Cosmo and Pim.",
     "That isn't a command or an order. Type help to see what is.",
   ])
+}
+
+test "five scrapes uncover every flat, and scraping one again is free" with scenarios {
+  check_sitting(
+    "--scrapes 5",
+    "scrape 1\nscrape 2\nscrape 3\nscrape 2\nscrape 5\nscrape 4\nlook\nscrape 4\nipbo\nquit\n",
+    [
+      samples.opening_1.replace("2 scrapes", "5 scrapes"),
+      samples.one_scraped_1,
+      samples.two_scraped_1,
+      samples.three_scraped_1,
+      "You've scraped flat 2, and found a clock.",
+      samples.four_scraped_1,
+      samples.all_scraped_1,
+      samples.all_scraped_board_1,
+      "You've scraped flat 4, and found a moon.",
+      samples.toast_1,
+      "Good night.",
+    ],
+  )
+}
+
+test "a single scrape can't be wasted, and the next night has one too" with scenarios {
+  check_sitting(
+    "--scrapes 1",
+    "scrape 1\nhint\nscrape 4\nscrape 2\nhint\nipbo\nnext\nlook\nquit\n",
+    [
+      samples.opening_1.replace("2 scrapes", "1 scrape"),
+      samples.caught_wrist,
+      "Several orders still fit. They disagree about what's beneath flat 4.",
+      samples.scraped_cake_1.replace("1 scrape", "0 scrapes"),
+      "You have no scrapes left, and need none: only one order fits what you've seen.",
+      "Only one order fits now. First came Ines.",
+      samples.toast_1,
+      samples.opening_2.replace("2 scrapes", "1 scrape"),
+      samples.board_2,
+      "The crew drink to persons unknown. Good night.",
+    ],
+  )
 }

@@ -1,4 +1,4 @@
-// Whole screens, as the owner wrote them. Each name ends with its night's number.
+// Whole screens, as the owner wrote them. A name ends with its night's number, if it has one.
 
 pub const opening_1 = """
   WHO PAINTED THE CAKE
@@ -333,6 +333,98 @@ pub const scraped_board_1 = """
     Old      desk      clock  blackboard  exam paper  examiner
     Beneath  ?         ?      ?           moon        ?
     New      carousel  moon   whale       cake        brass band
+
+  You have 1 scrape left.
+  """
+
+pub const one_scraped_1 = """
+  You scrape a corner of the carousel on flat 1, and find a desk.
+
+    Flat     1         2      3           4           5
+    Old      desk      clock  blackboard  exam paper  examiner
+    Beneath  desk      ?      ?           ?           ?
+    New      carousel  moon   whale       cake        brass band
+
+  You have 4 scrapes left.
+  """
+
+pub const two_scraped_1 = """
+  You scrape a corner of the moon on flat 2, and find a clock.
+
+    Flat     1         2      3           4           5
+    Old      desk      clock  blackboard  exam paper  examiner
+    Beneath  desk      clock  ?           ?           ?
+    New      carousel  moon   whale       cake        brass band
+
+  You have 3 scrapes left.
+  """
+
+pub const three_scraped_1 = """
+  You scrape a corner of the whale on flat 3, and find a blackboard.
+
+    Flat     1         2      3           4           5
+    Old      desk      clock  blackboard  exam paper  examiner
+    Beneath  desk      clock  blackboard  ?           ?
+    New      carousel  moon   whale       cake        brass band
+
+  You have 2 scrapes left.
+  """
+
+pub const four_scraped_1 = """
+  You scrape a corner of the brass band on flat 5, and find an examiner.
+
+    Flat     1         2      3           4           5
+    Old      desk      clock  blackboard  exam paper  examiner
+    Beneath  desk      clock  blackboard  ?           examiner
+    New      carousel  moon   whale       cake        brass band
+
+  You have 1 scrape left.
+  """
+
+pub const all_scraped_1 = """
+  You scrape a corner of the cake on flat 4, and find a moon.
+
+    Flat     1         2      3           4           5
+    Old      desk      clock  blackboard  exam paper  examiner
+    Beneath  desk      clock  blackboard  moon        examiner
+    New      carousel  moon   whale       cake        brass band
+
+  You have 0 scrapes left.
+  """
+
+pub const all_scraped_board_1 = """
+  Habits (who turns what into what)
+    Bram   moon > cake         boat > drum
+    Ines   blackboard > whale  exam paper > boat  examiner > brass band
+    Odile  desk > boat         clock > moon
+    Pim    desk > carousel     boat > moon        drum > cake
+
+  Scenery
+    Flat     1         2      3           4           5
+    Old      desk      clock  blackboard  exam paper  examiner
+    Beneath  desk      clock  blackboard  moon        examiner
+    New      carousel  moon   whale       cake        brass band
+
+  You have 0 scrapes left.
+  """
+
+pub const caught_wrist = """
+  The stage manager catches your wrist. "Not that one, or you could run out of
+  scrapes with more than one order still in the running." You keep the scrape.
+  """
+
+pub const board_2 = """
+  Habits (who turns what into what)
+    Cosmo   clock > carousel    drum > moon        whale > brass band
+    Hattie  desk > drum         examiner > whale   carousel > cake
+    Ines    blackboard > whale  exam paper > boat  examiner > brass band
+    Pim     desk > carousel     boat > moon        drum > cake
+
+  Scenery
+    Flat     1     2         3           4           5
+    Old      desk  clock     blackboard  exam paper  examiner
+    Beneath  ?     ?         ?           ?           ?
+    New      cake  carousel  whale       boat        brass band
 
   You have 1 scrape left.
   """
