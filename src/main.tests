@@ -224,3 +224,69 @@ test "a single scrape can't be wasted, and the next night has one too" with scen
     ],
   )
 }
+
+test "the count may follow the night, and two scrapes solve night 13" with scenarios {
+  check_sitting(
+    "13 --scrapes 2",
+    "scrape 2\nscrape 5\nscrape 3\nhint\nscrape 1\nscrape 4\ntgpjf\nnext\nquit\n",
+    [
+      samples.opening_13,
+      samples.caught_wrist,
+      samples.one_scraped_13,
+      samples.caught_wrist,
+      "Several orders still fit. They disagree about what's beneath flat 1.",
+      samples.two_scraped_13,
+      "You have no scrapes left, and need none: only one order fits what you've seen.",
+      samples.toast_13,
+      samples.opening_14,
+      "The crew drink to persons unknown. Good night.",
+    ],
+  )
+}
+
+test "the count lasts for the sitting, and unused scrapes aren't carried over" with scenarios {
+  check_sitting(
+    "--scrapes 5 12",
+    "scrape 2\nnext\nscrape 3\nnight 13\nnight 365\nnight 1\nlook\n",
+    [
+      samples.opening_12.replace("3 scrapes", "5 scrapes"),
+      samples.scraped_moon_12,
+      samples.opening_13.replace("2 scrapes", "5 scrapes"),
+      samples.scraped_band_13,
+      samples.opening_13.replace("2 scrapes", "5 scrapes"),
+      samples.opening_365,
+      samples.opening_1.replace("2 scrapes", "5 scrapes"),
+      samples.board_1,
+    ],
+  )
+}
+
+test "the last night is won without the spare" with scenarios {
+  check_sitting(
+    "365 --scrapes 3",
+    "scrape 1\nhint\nscrape 3\nscrape 4\nscrape 5\nlook\nfihvwku\n",
+    [
+      samples.opening_365.replace("5 scrapes", "3 scrapes"),
+      samples.caught_wrist,
+      "Several orders still fit. They disagree about what's beneath flat 3.",
+      samples.one_scraped_365,
+      samples.two_scraped_365,
+      samples.three_scraped_365,
+      samples.scraped_board_365,
+      samples.toast_365,
+    ],
+  )
+}
+
+test "without the option each night has its usual count, and night -3 isn't night 3"
+    with scenarios {
+  check_sitting("200", "scrape 1\nnight -3\nnight .3\nlook\nnight 1\nquit\n", [
+    samples.opening_200,
+    samples.one_scraped_200,
+    "Which night? Give one number from 1 to 365.",
+    "Which night? Give one number from 1 to 365.",
+    samples.scraped_board_200,
+    samples.opening_1,
+    "The crew drink to persons unknown. Good night.",
+  ])
+}
