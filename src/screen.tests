@@ -16,8 +16,8 @@ data Sitting {
   scraped: List<Int> = [],
 }
 
-fn sit_down(number: Int) -> Sitting {
-  game = Game.new(number)
+fn sit_down(number: Int, chosen_scrapes: Int? = none) -> Sitting {
+  game = Game.new(number, chosen_scrapes)
   board = reader.read_board(game.opening())
   truth = board.outcome(nights.all[number - 1].order.map(painter => "{painter.title()}"))
   fitting = board.every_outcome().filter(outcome => outcome.scenery == board.new_scenery)
@@ -238,4 +238,24 @@ test "so does every hint and scrape on the later nights, and every answer that's
   sitting = sit_down(each(13..=nights.all.size))
   others = [sitting.board.crew, sitting.truth.order.reversed()]
   sitting.explore(sitting.fitting + others.map(order => sitting.board.outcome(order)))
+}
+
+test "a chosen count changes only the opening's count, which is raised only if it's too few" {
+  set_time_limit(120s)
+  number = each(1..=nights.all.size)
+  usual = sit_down(number)
+  for chosen in 1..=5 {
+    var count = chosen
+    while not flats.any(flat => reader.can_finish_from(flat, usual.fitting, count)) { count += 1 }
+
+    expected = Sitting { ..usual, board: Board { ..usual.board, scrapes: count } }
+    expect Game.new(number, chosen).opening()
+      == usual.game.opening().replace(usual.scrapes_line(), expected.scrapes_line())
+  }
+}
+
+test "with a chosen count, hints, scrapes and answers get the replies that the reader expects" {
+  set_time_limit(120s)
+  sitting = sit_down(each(1..=nights.all.size), each(1..=5))
+  sitting.explore(sitting.fitting)
 }
