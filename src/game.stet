@@ -24,6 +24,10 @@ pub type Game {
   claim @mystery.truth() == nights.all[@number - 1].order
   claim @turns_hinted <= @mystery.truth().size
 
+  // Each of tonight's scrapes is either spent or left. None is lost, and none is carried over.
+  claim @mystery.scrapes_left + @mystery.evidence.scrapes.size
+    == nights.all[@number - 1].starting_scrapes(@chosen_scrapes)
+
   // No single scrape settles any night after the twelfth.
   claim if @number > 12 and @mystery.evidence.scrapes.size <= 1 { not @mystery.is_settled() }
   claim if @number > 12 and @mystery.evidence.scrapes.is_empty() { @mystery.outlasts_any_scrape() }
@@ -32,7 +36,13 @@ pub fn Game.new(number: NightNumber, chosen_scrapes: ScrapeCount? = none) -> Gam
   claim result.number == number and not result.is_over and result.turns_hinted == 0
   claim not result.is_toasted and result.mystery.evidence.scrapes.is_empty()
   claim result.chosen_scrapes == chosen_scrapes
-  claim result.mystery.scrapes_left == nights.all[number - 1].starting_scrapes(chosen_scrapes)
+
+  // A night gives the count that was chosen, unless that's less than the usual without its spare.
+  spec usual = nights.all[number - 1].scrapes
+  claim result.mystery.scrapes_left == match chosen_scrapes {
+    none => usual
+    some(count) => if count >= usual - 1 { count } else { usual - 1 }
+  }
 
   night = nights.all[number - 1]
   scrapes = night.starting_scrapes(chosen_scrapes)
@@ -131,6 +141,8 @@ fn Game.open(edit self, number: NightNumber) -> Text {
 }
 
 fn Game.board(self) -> Text {
+  claim result.ends_with(@scrapes_left())
+
   page([
     "Habits (who turns what into what)\n{charts.habits(@mystery.evidence.crew)}",
     "Scenery\n{charts.flats(@mystery.evidence)}",
@@ -139,6 +151,11 @@ fn Game.board(self) -> Text {
 }
 
 fn Game.scrapes_left(self) -> Text {
+  // The count that's shown is the one that scrapes are allowed by, and taken from.
+  spec count = @mystery.scrapes_left
+  spec noun = if count == 1 { "scrape" } else { "scrapes" }
+  claim result == "You have {count.with_commas()} {noun} left."
+
   "You have {@mystery.scrapes_left.with_noun("scrape", "scrapes")} left."
 }
 
@@ -167,6 +184,8 @@ spec fn is_scraped_or_refused(flat: Flat, before: Mystery, after: Mystery) -> Bo
 }
 
 fn Game.scrape(edit self, flat: Flat) -> Text {
+  claim if (old @mystery).allows(flat) { result.ends_with(@scrapes_left()) }
+
   seen = @mystery.scrape(flat) catch e { return prose(refusal_text(e)) }
   top = @mystery.evidence.scenery[Int(flat)]
   page([
