@@ -45,6 +45,10 @@ timeout 1 "$PROGRAM" 365 </dev/null >out
 grep -q "Which night?" out
 grep -q "This is the last night." out
 
+# The most scrapes mean the deepest search, and the largest crew is still quick.
+printf 'hint\nscrape %s\n' 1 2 3 4 5 | timeout 1 "$PROGRAM" 365 --scrapes 5 >out
+grep -q "You have 0 scrapes left." out
+
 # Input that can't be read is reported, and isn't taken for the end of the game.
 status=0
 "$PROGRAM" <. >out 2>errors || status=$?
