@@ -52,9 +52,18 @@ The case:
   that's picked for it is true.
 - If there's exactly one cake, its painter is found. Nobody else is picked for the toast.
 
+Choosing a count:
+- All of the above holds for any count that you choose, and a night's true order is the same with
+  any, so its crew, habits and scenery are too.
+- A night starts with the count that you chose, or with one less than its usual count if that's
+  more. If you chose none, it starts with its usual count.
+- The scrapes that you have left are those that the night started with, less those that you've made.
+  The page of habits and scenery, and each scrape's report, end with that count.
+
 Playing on:
-- `night` and `next` leave the game just as if you'd started it on that night, whatever came before,
-  and the reply is just that night's opening. On night 365, `next` changes nothing.
+- `night` and `next` leave the game just as if you'd started it on that night with the same choice
+  of scrapes, whatever came before, and the reply is just that night's opening. On night 365, `next`
+  changes nothing.
 - Once you've won a night, nothing changes until you open a night or quit. Only `quit`, or winning
   night 365, ends the game before the input does.
 
@@ -76,20 +85,24 @@ calls that return, so they don't rule out a panic.
 - That a night starts with enough scrapes, and that no single scrape settles one after the twelfth,
   are checked whenever it's opened. Given that check, it's proved that such a night is still open
   after your first scrape. That a night has exactly one cake is checked at the toast.
-- Tests open all 365 nights, so none of those checks can fail in play. They also check that each has
-  a carousel, a band, one cake that several could have painted and one scrape to spare, that no two
-  look alike, and that the later ones have the crews, scrapes and fitting orders that NOTES.md gives.
-  Nothing about the composer is proved, and the game doesn't rely on it.
+- Tests open all 365 nights, with each count of scrapes and without one, so none of those checks can
+  fail in play. They also check that each has a carousel, a band, one cake that several could have
+  painted and one scrape to spare in its usual count, that no two look alike, and that the later
+  ones have the crews, scrapes and fitting orders that NOTES.md gives. Nothing about the composer is
+  proved, and the game doesn't rely on it.
+- That your count is only raised if it's too few, and only to the fewest that are enough, is tested
+  for every night and count. So is the count that the opening shows.
 - Putting a screen together is only tested: which tables and sentences go on it, the columns, the
   wrapping and the rest of the wording, such as a scrape's report and the toast. A model player
   (src/reader.tests) reads the habits and the scenery off the printed opening, and shares no code
-  with the game. On every night, after every series of scrapes, src/screen.tests tries `look`, the
-  hints, each scrape and every order that fits the scenery, and compares the replies with what that
-  player works out. On the first twelve, it tries all the other orders too. It doesn't judge the
-  jokes.
+  with the game. On every night, with every count, and after every series of scrapes,
+  src/screen.tests tries `look`, the hints, each scrape and every order that fits the scenery, and
+  compares the replies with what that player works out. On the first twelve, with their usual
+  counts, it tries all the other orders too. It doesn't judge the jokes.
 - slow/every_order.py types all 700,512 orders of the year into the built game, by names and by
   initials. It checks their scenery, that only one wins each night, the width of every line, and
   that each night opens within a second. The gate doesn't run it, so run it if the nights change.
 - That a refusal gives nothing away is tested there too, since the model player predicts each one
   from what it has seen.
-- Which command, night, flat or painter your words name is only tested, and so is printing the replies.
+- Which command, night, flat or painter your words name is only tested, and so are reading the
+  command line and printing the replies.
