@@ -41,24 +41,22 @@ The case:
 - Everyone has two or three habits, and the eight regulars have the same ones on every night.
 - The crew is just the painters of the true order, once each. The new scenery and every scrape
   agree with that order.
-- The game counts a case as settled just when no other order of that crew fits the scenery and
-  your scrapes. An order that you've named, and been told is wrong, still counts as fitting.
-- Whichever flats you scrape, the scrapes left are enough. While several orders fit, there's a
-  scrape that you're allowed, and once the scrapes are spent, no order but the true one fits.
-- A scrape uncovers just the flat that you named, and costs one. A refused scrape changes nothing,
-  and the reason that's picked for it is true. No other command costs a scrape.
-- The painters that you name are taken as an answer just when they're the whole crew, once each.
-  The true order wins the night, and no other does. A wrong one changes nothing, and the reason
-  that's picked for it is true.
+- An order *fits* if it would leave the new scenery and all that your scrapes found, even if you've
+  been told that it's wrong. The game counts a night as *settled* exactly when only one order fits.
+- You never have to guess. That a night starts with enough scrapes is checked each time it opens,
+  and it's proved that they stay enough, whichever flats you scrape. While several orders fit,
+  there's a scrape that you're allowed, and once the scrapes are spent, only the true order fits.
+- A scrape uncovers just the flat that you named, and costs one. No other command costs a scrape.
+  A scrape is only refused for a true reason, and then nothing changes.
+- Names count as an answer if they're the whole crew, once each, and not otherwise. The true order
+  wins the night. Any other is turned down for a true reason, and changes nothing.
 - If there's exactly one cake, its painter is found. Nobody else is picked for the toast.
 
 Choosing a count:
-- All of the above holds for any count that you choose, and a night's true order is the same with
-  any, so its crew, habits and scenery are too.
-- A night starts with the count that you chose, or with one less than its usual count if that's
-  more. If you chose none, it starts with its usual count.
+- `--scrapes` changes none of the rules above, and no night's crew, habits, scenery or true order.
+- Without it, a night starts with its usual count. With it, a night starts with your count, but
+  never with fewer than its usual count minus one.
 - The scrapes that you have left are those that the night started with, less those that you've made.
-  The page of habits and scenery, and each scrape's report, end with that count.
 
 Playing on:
 - `night` and `next` leave the game just as if you'd started it on that night with the same choice
@@ -67,7 +65,8 @@ Playing on:
 - Once you've won a night, nothing changes until you open a night or quit. Only `quit`, or winning
   night 365, ends the game before the input does.
 
-What you're told, before it's padded into columns or wrapped:
+What you're told. These parts of a reply are proved, but putting them on the screen is only tested:
+- The page of habits and scenery, and each scrape's report, end with the scrapes that you have left.
 - A painter's row of habits has all of theirs, and no others.
 - The scenery table has each picture under its own flat. Beneath shows what a scrape found, and
   `?` for a flat that you haven't scraped.
@@ -78,13 +77,13 @@ What you're told, before it's padded into columns or wrapped:
 - The flats listed against a wrong order are just those that it gets wrong, with their real
   pictures. If only a scrape rules it out, you're told what's really beneath that flat.
 
-The proofs take the tables of pictures and habits and the list of nights as given. They're about
-calls that return, so they don't rule out a panic.
+The proofs take the tables of pictures and habits and the list of nights as given. They don't rule
+out a crash.
 
 ## What's only checked or tested
-- That a night starts with enough scrapes, and that no single scrape settles one after the twelfth,
-  are checked whenever it's opened. Given that check, it's proved that such a night is still open
-  after your first scrape. That a night has exactly one cake is checked at the toast.
+- Whenever a night opens, the game checks that it has enough scrapes and, after the twelfth, that no
+  single scrape settles it. At the toast, it checks that there's exactly one cake. A failed check
+  would end the game.
 - Tests open all 365 nights, with each count of scrapes and without one, so none of those checks can
   fail in play. They also check that each has a carousel, a band, one cake that several could have
   painted and one scrape to spare in its usual count, that no two look alike, and that the later
@@ -92,17 +91,17 @@ calls that return, so they don't rule out a panic.
   proved, and the game doesn't rely on it.
 - That your count is only raised if it's too few, and only to the fewest that are enough, is tested
   for every night and count. So is the count that the opening shows.
-- Putting a screen together is only tested: which tables and sentences go on it, the columns, the
-  wrapping and the rest of the wording, such as a scrape's report and the toast. A model player
-  (src/reader.tests) reads the habits and the scenery off the printed opening, and shares no code
-  with the game. On every night, with every count, and after every series of scrapes,
-  src/screen.tests tries `look`, the hints, each scrape and every order that fits the scenery, and
-  compares the replies with what that player works out. On the first twelve, with their usual
-  counts, it tries all the other orders too. It doesn't judge the jokes.
+- Putting a screen together is only tested: that a command gets the right tables and sentences, the
+  columns, the wrapping and the rest of the wording, such as the sentence on what a scrape found,
+  and the toast. A model player (src/reader.tests) reads the habits and the scenery off the printed
+  opening, and shares no code with the game. On every night, with every count, and after every
+  series of scrapes, src/screen.tests tries `look`, the hints, each scrape and every order that fits
+  the scenery, and compares the replies with what that player works out. On the first twelve, with
+  their usual counts, it tries all the other orders too. It doesn't judge the jokes.
+- That a refused scrape gives nothing away is tested in the same way, since the model player
+  predicts each refusal from what it has seen.
 - slow/every_order.py types all 700,512 orders of the year into the built game, by names and by
   initials. It checks their scenery, that only one wins each night, the width of every line, and
   that each night opens within a second. The gate doesn't run it, so run it if the nights change.
-- That a refusal gives nothing away is tested there too, since the model player predicts each one
-  from what it has seen.
 - Which command, night, flat or painter your words name is only tested, and so are reading the
-  command line and printing the replies.
+  command line, reading your lines and printing the replies.
