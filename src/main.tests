@@ -290,3 +290,15 @@ test "without the option each night has its usual count, and night -3 isn't nigh
     "The crew drink to persons unknown. Good night.",
   ])
 }
+
+// Vesper paints a brass band, and has a habit for brass bands too.
+test "the opening and help say that a painter gives a flat one coat at most" with scenarios {
+  check_sitting("16", "help\nscrape 4\nscrape 5\niyvpb\nquit\n", [
+    samples.opening_16,
+    samples.help_16,
+    samples.one_scraped_16,
+    samples.two_scraped_16,
+    samples.toast_16,
+    "Good night.",
+  ])
+}

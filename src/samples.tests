@@ -820,3 +820,122 @@ pub const scraped_board_200 = """
 
   You have 2 scrapes left.
   """
+
+pub const opening_16 = """
+  WHO PAINTED THE CAKE
+  Night 16 of 365
+
+  The sleeper was due another dream about exams, yet the curtain rose on a
+  carousel, a brass band and a gigantic cake. The night crew are throwing a
+  party and want to toast whoever painted that cake, but they all worked half
+  asleep and remember nothing.
+
+  On shift tonight: Bram, who is always hungry; Ines, who grew up on a pier;
+  Pim, who only likes round things; Vesper, who is followed about by moths;
+  Yusuf, who usually does ceilings.
+
+  Each painter came through once, one after another, and repainted every flat
+  that they have a habit for. A painter gives a flat one coat at most, but later
+  painters may paint over it. Find the order they came in, and you've found who
+  painted the cake.
+
+  Habits (who turns what into what)
+    Bram    moon > cake         boat > drum
+    Ines    blackboard > whale  exam paper > boat  examiner > brass band
+    Pim     desk > carousel     boat > moon        drum > cake
+    Vesper  clock > brass band  brass band > boat
+    Yusuf   exam paper > goose  boat > goose       drum > boat
+
+  Scenery
+    Flat     1         2           3           4           5
+    Old      desk      clock       blackboard  exam paper  examiner
+    Beneath  ?         ?           ?           ?           ?
+    New      carousel  brass band  whale       goose       cake
+
+  You have 3 scrapes left.
+
+  Type a line:
+    scrape 2    to see what's just beneath the top coat of flat 2
+    Bram Ines Pim Vesper Yusuf
+                to name an order, first to last (initials will do)
+    look        to see the habits and the scenery again
+    next        to go on to the next night
+    night 40    to go to any night, from 1 to 365
+    hint, help, quit
+  """
+
+pub const help_16 = """
+  Each painter came through once, one after another, and repainted every flat
+  that they have a habit for. A painter gives a flat one coat at most, but later
+  painters may paint over it. Find the order they came in, and you've found who
+  painted the cake.
+
+  Type a line:
+    scrape 2    to see what's just beneath the top coat of flat 2
+    Bram Ines Pim Vesper Yusuf
+                to name an order, first to last (initials will do)
+    look        to see the habits and the scenery again
+    next        to go on to the next night
+    night 40    to go to any night, from 1 to 365
+    hint, help, quit
+  """
+
+pub const one_scraped_16 = """
+  You scrape a corner of the goose on flat 4, and find a boat.
+
+    Flat     1         2           3           4           5
+    Old      desk      clock       blackboard  exam paper  examiner
+    Beneath  ?         ?           ?           boat        ?
+    New      carousel  brass band  whale       goose       cake
+
+  You have 2 scrapes left.
+  """
+
+pub const two_scraped_16 = """
+  You scrape a corner of the cake on flat 5, and find a moon.
+
+    Flat     1         2           3           4           5
+    Old      desk      clock       blackboard  exam paper  examiner
+    Beneath  ?         ?           ?           boat        moon
+    New      carousel  brass band  whale       goose       cake
+
+  You have 1 scrape left.
+  """
+
+pub const toast_16 = """
+  The crew shut their eyes and go through it again.
+
+    Old     desk      clock       blackboard  exam paper  examiner
+    Ines    .         .           whale       boat        brass band
+    Yusuf   .         .           .           goose       .
+    Vesper  .         brass band  .           .           boat
+    Pim     carousel  .           .           .           moon
+    Bram    .         .           .           .           cake
+    Result  carousel  brass band  whale       goose       cake
+
+  The curtain rises.
+
+  The sleeper sits down at a carousel.
+      A cleverer child's answers go by once a minute.
+  High on the wall, a brass band counts off the minutes.
+      They keep going back to the chorus.
+  The questions are chalked on a whale.
+      It dives, taking the algebra with it.
+  The sleeper turns over a goose and begins.
+      Nobody has ever turned it over before.
+  Down the aisle comes a cake, looking for cheats.
+      It grows thinner with every desk it passes.
+  Then everybody sings, and the sleeper wakes with crumbs on the pillow.
+
+  That's the dream, and that's the order!
+
+  The stage manager climbs on a paint tin and raises a mug of cocoa.
+
+  "To Bram, who painted the cake! We were asked for an exam, and we got it wrong
+  in just the right order. May the sleeper never find out what was on the paper,
+  and may we all do our best work with our eyes shut. Many happy returns!"
+
+  Bram says it only looked like it needed icing, and asks if there's any left.
+
+  Type next for night 17, or quit.
+  """
