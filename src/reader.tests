@@ -75,6 +75,13 @@ pub fn read_board(page: Str) -> Board {
   Board { crew, habits, old_scenery: before[1..], new_scenery: after[1..], scrapes }
 }
 
+// All that `outcome` takes for granted. A real player only knows it if the game says so.
+pub const rules = """
+  Each painter came through once, one after another, and repainted every flat that they have a habit
+  for. A painter gives a flat one coat at most, but later painters may paint over it. Find the order
+  they came in, and you've found who painted the cake.
+  """
+
 pub fn Board.outcome(self, order: [Text]) -> Outcome {
   var outcome = Outcome {
     order,

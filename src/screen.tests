@@ -225,6 +225,12 @@ test "the opening shows the painters who came, all of their habits, and the scen
   expect roll_call.split_text("; ").map(entry => "{entry.cut(',').0}") == board.crew
 }
 
+test "every opening, and help, gives the rules that the reader plays by" {
+  var game = Game.new(each(1..=nights.all.size))
+  expect unwrapped(paragraphs(game.opening())[3]) == unwrapped(reader.rules)
+  expect unwrapped(say(edit game, "help")[0]) == unwrapped(reader.rules)
+}
+
 test "after any scrapes, every hint, scrape and answer gets the reply that the reader expects" {
   set_time_limit(120s)
   sitting = sit_down(each(1..=12))

@@ -66,6 +66,17 @@ pub fn paint(flat: Flat, order: [Painter]) -> Surface {
   surface
 }
 
+// In any order, a painter leaves a flat alone or puts one coat straight onto what they found, even
+// if they have a habit for what they've just painted.
+pub proof fn one_coat_at_most(flat: Flat, order: [Painter], turn: Int) {
+  require 0 <= turn < order.size
+
+  spec before = paint(flat, order[..turn])
+  spec after = paint(flat, order[..turn + 1])
+  claim after == before
+    or (after.beneath == before.top and after.top == habit(order[turn], before.top))
+}
+
 // What the curtain rises on, flat by flat.
 pub fn scenery(order: [Painter]) -> List<Picture> {
   claim result.size == Flat.all.size
