@@ -9,7 +9,9 @@
 
 ## Rules that must always hold
 1. Painters never break a habit. Each repaints everything they have a habit for, and nothing else.
-   The eight regulars' habits never change, and a guest's two or three hold all night.
+   A painter gives a flat one coat at most, in the true order and in any other, but later painters
+   may paint over it. The eight regulars' habits never change, and a guest's two or three hold all
+   night.
 2. Nothing I'm shown is a lie. The crew, the new scenery, every scrape, every hint and the reason
    that an order is wrong all come from the one true order.
 3. I never have to guess. Whichever flats I scrape, the scrapes I have left are enough to leave

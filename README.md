@@ -18,6 +18,9 @@ name the order in which the crew came through. Right or wrong, you're told the d
 | `next`, `night 40` | open the following night, or any night, afresh |
 | `help`, `quit` | read the rules, or leave |
 
+A painter gives a flat one coat at most, but later painters may paint over it. So someone with
+`clock > brass band` and `brass band > boat` leaves the clock a brass band.
+
 You can't scrape yourself into a corner. If a scrape could leave you too few to finish, the stage
 manager stops you, and you keep it. From night 13, guests join the eight regulars, and one scrape
 is never enough. A guest's habits may differ from night to night, so read them afresh. After a
@@ -38,6 +41,7 @@ The answers are in src/nights.stet and src/nights.txt. The second has a line for
 The case:
 - A flat shows just what the habits make of it, for any order, true or not. What's beneath is what
   the last painter to repaint it found there.
+- A painter gives a flat one coat at most, in the true order and in any other.
 - Everyone has two or three habits, and the eight regulars have the same ones on every night.
 - The crew is just the painters of the true order, once each. The new scenery and every scrape
   agree with that order.
@@ -97,7 +101,8 @@ out a crash.
   opening, and shares no code with the game. On every night, with every count, and after every
   series of scrapes, src/screen.tests tries `look`, the hints, each scrape and every order that fits
   the scenery, and compares the replies with what that player works out. On the first twelve, with
-  their usual counts, it tries all the other orders too. It doesn't judge the jokes.
+  their usual counts, it tries all the other orders too. It doesn't judge the jokes. Every opening
+  and `help` has to give the rules that the model player goes by, word for word.
 - That a refused scrape gives nothing away is tested in the same way, since the model player
   predicts each refusal from what it has seen.
 - slow/every_order.py types all 700,512 orders of the year into the built game, by names and by

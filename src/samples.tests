@@ -13,8 +13,9 @@ pub const opening_1 = """
   Odile, who would rather be at sea; Pim, who only likes round things.
 
   Each painter came through once, one after another, and repainted every flat
-  that they have a habit for. A flat can be painted over many times. Find the
-  order they came in, and you've found who painted the cake.
+  that they have a habit for. A painter gives a flat one coat at most, but later
+  painters may paint over it. Find the order they came in, and you've found who
+  painted the cake.
 
   Habits (who turns what into what)
     Bram   moon > cake         boat > drum
@@ -42,8 +43,9 @@ pub const opening_1 = """
 
 pub const help_1 = """
   Each painter came through once, one after another, and repainted every flat
-  that they have a habit for. A flat can be painted over many times. Find the
-  order they came in, and you've found who painted the cake.
+  that they have a habit for. A painter gives a flat one coat at most, but later
+  painters may paint over it. Find the order they came in, and you've found who
+  painted the cake.
 
   Type a line:
     scrape 2    to see what's just beneath the top coat of flat 2
@@ -68,8 +70,9 @@ pub const opening_2 = """
   nightcaps; Ines, who grew up on a pier; Pim, who only likes round things.
 
   Each painter came through once, one after another, and repainted every flat
-  that they have a habit for. A flat can be painted over many times. Find the
-  order they came in, and you've found who painted the cake.
+  that they have a habit for. A painter gives a flat one coat at most, but later
+  painters may paint over it. Find the order they came in, and you've found who
+  painted the cake.
 
   Habits (who turns what into what)
     Cosmo   clock > carousel    drum > moon        whale > brass band
@@ -195,8 +198,9 @@ pub const opening_12 = """
   Tansy, who snores in tune; Wendell, who has a history with geese.
 
   Each painter came through once, one after another, and repainted every flat
-  that they have a habit for. A flat can be painted over many times. Find the
-  order they came in, and you've found who painted the cake.
+  that they have a habit for. A painter gives a flat one coat at most, but later
+  painters may paint over it. Find the order they came in, and you've found who
+  painted the cake.
 
   Habits (who turns what into what)
     Cosmo    clock > carousel    drum > moon        whale > brass band
@@ -278,8 +282,9 @@ pub const opening_3 = """
   nightcaps; Ines, who grew up on a pier; Pim, who only likes round things.
 
   Each painter came through once, one after another, and repainted every flat
-  that they have a habit for. A flat can be painted over many times. Find the
-  order they came in, and you've found who painted the cake.
+  that they have a habit for. A painter gives a flat one coat at most, but later
+  painters may paint over it. Find the order they came in, and you've found who
+  painted the cake.
 
   Habits (who turns what into what)
     Cosmo   clock > carousel    drum > moon        whale > brass band
@@ -443,8 +448,9 @@ pub const opening_13 = """
   Tansy, who snores in tune.
 
   Each painter came through once, one after another, and repainted every flat
-  that they have a habit for. A flat can be painted over many times. Find the
-  order they came in, and you've found who painted the cake.
+  that they have a habit for. A painter gives a flat one coat at most, but later
+  painters may paint over it. Find the order they came in, and you've found who
+  painted the cake.
 
   Habits (who turns what into what)
     Fergus  clock > boat             exam paper > cake  examiner > cake
@@ -545,8 +551,9 @@ pub const opening_14 = """
   Wendell, who has a history with geese.
 
   Each painter came through once, one after another, and repainted every flat
-  that they have a habit for. A flat can be painted over many times. Find the
-  order they came in, and you've found who painted the cake.
+  that they have a habit for. A painter gives a flat one coat at most, but later
+  painters may paint over it. Find the order they came in, and you've found who
+  painted the cake.
 
   Habits (who turns what into what)
     Fergus   desk > boat         clock > goose
@@ -610,8 +617,9 @@ pub const opening_365 = """
   moths; Wendell, who has a history with geese.
 
   Each painter came through once, one after another, and repainted every flat
-  that they have a habit for. A flat can be painted over many times. Find the
-  order they came in, and you've found who painted the cake.
+  that they have a habit for. A painter gives a flat one coat at most, but later
+  painters may paint over it. Find the order they came in, and you've found who
+  painted the cake.
 
   Habits (who turns what into what)
     Fergus   blackboard > carousel  exam paper > boat
@@ -763,8 +771,9 @@ pub const opening_200 = """
   Wendell, who has a history with geese; Yusuf, who usually does ceilings.
 
   Each painter came through once, one after another, and repainted every flat
-  that they have a habit for. A flat can be painted over many times. Find the
-  order they came in, and you've found who painted the cake.
+  that they have a habit for. A painter gives a flat one coat at most, but later
+  painters may paint over it. Find the order they came in, and you've found who
+  painted the cake.
 
   Habits (who turns what into what)
     Fergus   blackboard > boat        whale > cake

@@ -9,8 +9,8 @@ pub const premise = """
 
 pub const rules = """
   Each painter came through once, one after another, and repainted every flat that they have a habit
-  for. A flat can be painted over many times. Find the order they came in, and you've found who
-  painted the cake.
+  for. A painter gives a flat one coat at most, but later painters may paint over it. Find the order
+  they came in, and you've found who painted the cake.
   """
 
 pub fn roll_call(crew: [Painter]) -> Text {
