@@ -302,3 +302,41 @@ test "the opening and help say that a painter gives a flat one coat at most" wit
     "Good night.",
   ])
 }
+
+test "a raised count is explained whenever the night opens, and nowhere else" with scenarios {
+  check_sitting("341 --scrapes 2", "look\nhelp\nscrape 1\nnight 341\nquit\n", [
+    samples.raised_opening_341,
+    samples.board_341,
+    samples.help_341,
+    samples.one_scraped_341,
+    samples.raised_opening_341,
+    "The crew drink to persons unknown. Good night.",
+  ])
+}
+
+test "only the nights that raise the count say so, each with its own number" with scenarios {
+  check_sitting("--scrapes 1 2", "next\nnext\nnight 365\nquit\n", [
+    samples.opening_2.replace("2 scrapes", "1 scrape"),
+    samples.opening_3.replace(
+      "3 scrapes left.",
+      "2 scrapes left.\n\nYou asked for 1, but this night may need 2.",
+    ),
+    samples.opening_4,
+    samples.opening_365.replace(
+      "5 scrapes left.",
+      "3 scrapes left.\n\nYou asked for 1, but this night may need 3.",
+    ),
+    "The crew drink to persons unknown. Good night.",
+  ])
+}
+
+test "a raised count is explained when the night follows a toast" with scenarios {
+  check_sitting("--scrapes 2 340", "scrape 1\nscrape 2\nidkzhpj\nnext\nnight 13\n", [
+    samples.opening_340,
+    samples.one_scraped_340,
+    samples.two_scraped_340,
+    samples.toast_340,
+    samples.raised_opening_341,
+    samples.opening_13,
+  ])
+}

@@ -948,3 +948,248 @@ pub const toast_16 = """
 
   Type next for night 17, or quit.
   """
+
+pub const raised_opening_341 = """
+  WHO PAINTED THE CAKE
+  Night 341 of 365
+
+  The sleeper was due another dream about exams, yet the curtain rose on a
+  carousel, a brass band and a gigantic cake. The night crew are throwing a
+  party and want to toast whoever painted that cake, but they all worked half
+  asleep and remember nothing.
+
+  On shift tonight: Fergus, who brought his own pillow; Greta, who counts sheep
+  out loud; Ines, who grew up on a pier; Kester, who only came about the boiler;
+  Pim, who only likes round things; Ursula, who ought to be hibernating;
+  Wendell, who has a history with geese.
+
+  Each painter came through once, one after another, and repainted every flat
+  that they have a habit for. A painter gives a flat one coat at most, but later
+  painters may paint over it. Find the order they came in, and you've found who
+  painted the cake.
+
+  Habits (who turns what into what)
+    Fergus   exam paper > brass band  carousel > moon
+    Greta    blackboard > drum        whale > boat
+    Ines     blackboard > whale       exam paper > boat  examiner > brass band
+    Kester   moon > carousel          drum > goose
+    Pim      desk > carousel          boat > moon        drum > cake
+    Ursula   clock > cake             boat > cake
+    Wendell  clock > drum             boat > carousel    goose > cake
+
+  Scenery
+    Flat     1         2      3           4           5
+    Old      desk      clock  blackboard  exam paper  examiner
+    Beneath  ?         ?      ?           ?           ?
+    New      carousel  drum   cake        carousel    brass band
+
+  You have 3 scrapes left.
+
+  You asked for 2, but this night may need 3.
+
+  Type a line:
+    scrape 2    to see what's just beneath the top coat of flat 2
+    Fergus Greta Ines Kester Pim Ursula Wendell
+                to name an order, first to last (initials will do)
+    look        to see the habits and the scenery again
+    next        to go on to the next night
+    night 40    to go to any night, from 1 to 365
+    hint, help, quit
+  """
+
+pub const board_341 = """
+  Habits (who turns what into what)
+    Fergus   exam paper > brass band  carousel > moon
+    Greta    blackboard > drum        whale > boat
+    Ines     blackboard > whale       exam paper > boat  examiner > brass band
+    Kester   moon > carousel          drum > goose
+    Pim      desk > carousel          boat > moon        drum > cake
+    Ursula   clock > cake             boat > cake
+    Wendell  clock > drum             boat > carousel    goose > cake
+
+  Scenery
+    Flat     1         2      3           4           5
+    Old      desk      clock  blackboard  exam paper  examiner
+    Beneath  ?         ?      ?           ?           ?
+    New      carousel  drum   cake        carousel    brass band
+
+  You have 3 scrapes left.
+  """
+
+pub const help_341 = """
+  Each painter came through once, one after another, and repainted every flat
+  that they have a habit for. A painter gives a flat one coat at most, but later
+  painters may paint over it. Find the order they came in, and you've found who
+  painted the cake.
+
+  Type a line:
+    scrape 2    to see what's just beneath the top coat of flat 2
+    Fergus Greta Ines Kester Pim Ursula Wendell
+                to name an order, first to last (initials will do)
+    look        to see the habits and the scenery again
+    next        to go on to the next night
+    night 40    to go to any night, from 1 to 365
+    hint, help, quit
+  """
+
+pub const one_scraped_341 = """
+  You scrape a corner of the carousel on flat 1, and find a moon.
+
+    Flat     1         2      3           4           5
+    Old      desk      clock  blackboard  exam paper  examiner
+    Beneath  moon      ?      ?           ?           ?
+    New      carousel  drum   cake        carousel    brass band
+
+  You have 2 scrapes left.
+  """
+
+pub const opening_4 = """
+  WHO PAINTED THE CAKE
+  Night 4 of 365
+
+  The sleeper was due another dream about exams, yet the curtain rose on a
+  carousel, a brass band and a gigantic cake. The night crew are throwing a
+  party and want to toast whoever painted that cake, but they all worked half
+  asleep and remember nothing.
+
+  On shift tonight: Bram, who is always hungry; Cosmo, who sleeps on the ladder;
+  Ines, who grew up on a pier; Odile, who would rather be at sea; Pim, who only
+  likes round things.
+
+  Each painter came through once, one after another, and repainted every flat
+  that they have a habit for. A painter gives a flat one coat at most, but later
+  painters may paint over it. Find the order they came in, and you've found who
+  painted the cake.
+
+  Habits (who turns what into what)
+    Bram   moon > cake         boat > drum
+    Cosmo  clock > carousel    drum > moon        whale > brass band
+    Ines   blackboard > whale  exam paper > boat  examiner > brass band
+    Odile  desk > boat         clock > moon
+    Pim    desk > carousel     boat > moon        drum > cake
+
+  Scenery
+    Flat     1     2         3           4           5
+    Old      desk  clock     blackboard  exam paper  examiner
+    Beneath  ?     ?         ?           ?           ?
+    New      cake  carousel  whale       boat        brass band
+
+  You have 1 scrape left.
+
+  Type a line:
+    scrape 2    to see what's just beneath the top coat of flat 2
+    Bram Cosmo Ines Odile Pim
+                to name an order, first to last (initials will do)
+    look        to see the habits and the scenery again
+    next        to go on to the next night
+    night 40    to go to any night, from 1 to 365
+    hint, help, quit
+  """
+
+pub const opening_340 = """
+  WHO PAINTED THE CAKE
+  Night 340 of 365
+
+  The sleeper was due another dream about exams, yet the curtain rose on a
+  carousel, a brass band and a gigantic cake. The night crew are throwing a
+  party and want to toast whoever painted that cake, but they all worked half
+  asleep and remember nothing.
+
+  On shift tonight: Dagmar, who is on loan from a nightmare; Hattie, who wears
+  two nightcaps; Ines, who grew up on a pier; Jasper, who paints in mittens;
+  Kester, who only came about the boiler; Pim, who only likes round things;
+  Zinnia, who yawns in three languages.
+
+  Each painter came through once, one after another, and repainted every flat
+  that they have a habit for. A painter gives a flat one coat at most, but later
+  painters may paint over it. Find the order they came in, and you've found who
+  painted the cake.
+
+  Habits (who turns what into what)
+    Dagmar  boat > carousel     drum > carousel
+    Hattie  desk > drum         examiner > whale     carousel > cake
+    Ines    blackboard > whale  exam paper > boat    examiner > brass band
+    Jasper  exam paper > cake   moon > carousel
+    Kester  boat > brass band   carousel > goose
+    Pim     desk > carousel     boat > moon          drum > cake
+    Zinnia  clock > boat        examiner > carousel  drum > moon
+
+  Scenery
+    Flat     1     2         3           4           5
+    Old      desk  clock     blackboard  exam paper  examiner
+    Beneath  ?     ?         ?           ?           ?
+    New      cake  carousel  whale       goose       brass band
+
+  You have 2 scrapes left.
+
+  Type a line:
+    scrape 2    to see what's just beneath the top coat of flat 2
+    Dagmar Hattie Ines Jasper Kester Pim Zinnia
+                to name an order, first to last (initials will do)
+    look        to see the habits and the scenery again
+    next        to go on to the next night
+    night 40    to go to any night, from 1 to 365
+    hint, help, quit
+  """
+
+pub const one_scraped_340 = """
+  You scrape a corner of the cake on flat 1, and find a drum.
+
+    Flat     1     2         3           4           5
+    Old      desk  clock     blackboard  exam paper  examiner
+    Beneath  drum  ?         ?           ?           ?
+    New      cake  carousel  whale       goose       brass band
+
+  You have 1 scrape left.
+  """
+
+pub const two_scraped_340 = """
+  You scrape a corner of the carousel on flat 2, and find a moon.
+
+    Flat     1     2         3           4           5
+    Old      desk  clock     blackboard  exam paper  examiner
+    Beneath  drum  moon      ?           ?           ?
+    New      cake  carousel  whale       goose       brass band
+
+  You have 0 scrapes left.
+  """
+
+pub const toast_340 = """
+  The crew shut their eyes and go through it again.
+
+    Old     desk  clock     blackboard  exam paper  examiner
+    Ines    .     .         whale       boat        brass band
+    Dagmar  .     .         .           carousel    .
+    Kester  .     .         .           goose       .
+    Zinnia  .     boat      .           .           .
+    Hattie  drum  .         .           .           .
+    Pim     cake  moon      .           .           .
+    Jasper  .     carousel  .           .           .
+    Result  cake  carousel  whale       goose       brass band
+
+  The curtain rises.
+
+  The sleeper sits down at a cake.
+      Both elbows sink in as far as the jam.
+  High on the wall, a carousel counts off the minutes.
+      It is ten to the spotted horse.
+  The questions are chalked on a whale.
+      It dives, taking the algebra with it.
+  The sleeper turns over a goose and begins.
+      Nobody has ever turned it over before.
+  Down the aisle comes a brass band, looking for cheats.
+      It calls for silence, in B flat.
+  Then everybody sings, and the sleeper wakes with crumbs on the pillow.
+
+  That's the dream, and that's the order!
+
+  The stage manager climbs on a paint tin and raises a mug of cocoa.
+
+  "To Pim, who painted the cake! We were asked for an exam, and we got it wrong
+  in just the right order. May the sleeper never find out what was on the paper,
+  and may we all do our best work with our eyes shut. Many happy returns!"
+
+  Pim blushes, and says that anything round is a cake if you love it enough.
+
+  Type next for night 341, or quit.
+  """
