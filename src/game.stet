@@ -55,6 +55,16 @@ pub fn Game.new(number: NightNumber, chosen_scrapes: ScrapeCount? = none) -> Gam
 }
 
 pub fn Game.opening(self) -> Text {
+  // A player who didn't get the count that they chose is told both numbers, straight after the
+  // board. For anyone else, nothing comes between the board and the instructions.
+  spec given = @mystery.scrapes_left + @mystery.evidence.scrapes.size
+  claim if @chosen_scrapes is some(asked) and asked != given {
+    notice = "You asked for {asked}, but this night may need {given}."
+    result.ends_with("{@board()}\n\n{notice}\n\n{@instructions()}")
+  } else {
+    result.ends_with("{@board()}\n\n{@instructions()}")
+  }
+
   page([
     "WHO PAINTED THE CAKE\nNight {@number} of {nights.all.size}",
     prose(story.premise),

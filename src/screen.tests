@@ -246,17 +246,25 @@ test "so does every hint and scrape on the later nights, and every answer that's
   sitting.explore(sitting.fitting + others.map(order => sitting.board.outcome(order)))
 }
 
-test "a chosen count changes only the opening's count, which is raised only if it's too few" {
+test "an opening shows the chosen count, or the fewest that are enough and why" {
   set_time_limit(120s)
   number = each(1..=nights.all.size)
-  usual = sit_down(number)
+  var usual = sit_down(number)
+  usual_help = usual.game.respond("help")
+  expect not usual.game.opening().contains("You asked")
   for chosen in 1..=5 {
     var count = chosen
     while not flats.any(flat => reader.can_finish_from(flat, usual.fitting, count)) { count += 1 }
 
     expected = Sitting { ..usual, board: Board { ..usual.board, scrapes: count } }
-    expect Game.new(number, chosen).opening()
-      == usual.game.opening().replace(usual.scrapes_line(), expected.scrapes_line())
+    var told = expected.scrapes_line()
+    if count != chosen {
+      told.add("\n\nYou asked for {chosen}, but this night may need {count}.")
+    }
+
+    var game = Game.new(number, chosen)
+    expect game.opening() == usual.game.opening().replace(usual.scrapes_line(), told)
+    expect game.respond("help") == usual_help
   }
 }
 
