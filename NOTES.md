@@ -1,11 +1,7 @@
 # Notes
 
 ## Open questions about the spec
-- What should happen when `--scrapes` asks for fewer than a night needs? The ticket gives every
-  night that many, but rule 3 and SPEC.md say that the scrapes are always enough. We keep the rule:
-  such a night starts with the fewest that are enough, and shows that count. So `--scrapes 1` gives
-  two on nights 3 and 9 to 340, and `--scrapes 1` or `2` gives three from night 341. The other way
-  to keep the rule would be to refuse those nights, but then `next` couldn't get through the year.
+None.
 
 ## Rules that must always hold
 1. Painters never break a habit. Each repaints everything they have a habit for, and nothing else.
@@ -24,6 +20,7 @@
    carries over from another, or from an earlier try.
 8. `--scrapes` changes no night's crew, habits, scenery or true order.
 9. The count of scrapes that I'm shown is the count that I have.
+10. An opening says that my count was raised exactly when it was, with the true numbers.
 
 ## Other rules
 - The evidence is the habits, the scenery and the scrapes. A wrong order is free, and isn't evidence.
@@ -41,7 +38,9 @@
 - Without `--scrapes`, each night allows one scrape more than a perfect player might need.
 - `--scrapes` takes one whole number from 1 to 5, before or after the night. Anything else ends the
   game with code 2 before it starts. Every night of the sitting starts with that many scrapes, or
-  with what a perfect player might need if that's more. The opening and `help` don't mention it.
+  with what a perfect player might need if that's more. `help` doesn't mention the option.
+- A raised count is explained each time that the night opens, in a paragraph straight after the
+  count: "You asked for 2, but this night may need 3." No other reply says so.
 - Scraping a flat again repeats what was found, and costs nothing.
 - The crew is always listed alphabetically, which is never the answer.
 - `night 40` opens that night afresh at any time, even if it's tonight, and `next` opens the

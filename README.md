@@ -28,8 +28,8 @@ toast you can play on, until night 365's. Nothing is saved.
 
 A night usually gives you one scrape to spare. `--scrapes`, before or after the night, gives every
 night of the sitting a count of your own, from 1 to 5. You still never have to guess: a night that
-needs more than you asked for starts with the fewest that are enough, and shows that count. So
-`--scrapes 1` plays the whole year without the spare.
+needs more than you asked for starts with the fewest that are enough, and its opening says so.
+With `--scrapes 1`, you play the whole year without the spare.
 
 The answers are in src/nights.stet and src/nights.txt. The second has a line for each night from the
 13th, and was printed by the program in src/compose, which takes several minutes:
@@ -61,6 +61,8 @@ Choosing a count:
 - Without it, a night starts with its usual count. With it, a night starts with your count, but
   never with fewer than its usual count minus one.
 - The scrapes that you have left are those that the night started with, less those that you've made.
+- If a night starts with another count than you chose, its opening gives both numbers straight after
+  the count. Otherwise nothing comes between the count and the instructions.
 
 Playing on:
 - `night` and `next` leave the game just as if you'd started it on that night with the same choice
@@ -94,7 +96,8 @@ out a crash.
   ones have the crews, scrapes and fitting orders that NOTES.md gives. Nothing about the composer is
   proved, and the game doesn't rely on it.
 - That your count is only raised if it's too few, and only to the fewest that are enough, is tested
-  for every night and count. So is the count that the opening shows.
+  for every night and count. So are the count that the opening shows, and that no other reply says
+  that it was raised.
 - Putting a screen together is only tested: that a command gets the right tables and sentences, the
   columns, the wrapping and the rest of the wording, such as the sentence on what a scrape found,
   and the toast. A model player (src/reader.tests) reads the habits and the scenery off the printed

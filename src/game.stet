@@ -65,14 +65,21 @@ pub fn Game.opening(self) -> Text {
     result.ends_with("{@board()}\n\n{@instructions()}")
   }
 
-  page([
+  var paragraphs: List<Text> = [
     "WHO PAINTED THE CAKE\nNight {@number} of {nights.all.size}",
     prose(story.premise),
     prose(story.roll_call(@mystery.evidence.crew)),
     prose(story.rules),
     @board(),
-    @instructions(),
-  ])
+  ]
+
+  count = nights.all[@number - 1].starting_scrapes(@chosen_scrapes)
+  if @chosen_scrapes is some(chosen) and chosen < count {
+    paragraphs.push("You asked for {chosen}, but this night may need {count}.")
+  }
+
+  paragraphs.push(@instructions())
+  page(paragraphs)
 }
 
 // Returns none for a blank line.
