@@ -78,10 +78,47 @@ test "anything but one count of scrapes from 1 to 5 is refused" with scenarios {
   })
 }
 
-test "--help lists --scrapes" with scenarios {
+test "--help lists --scrapes, and fits the screen" with scenarios {
   with_game(() => {
-    shown = run_command("--help")
-    expect shown.exit_code == 0 and shown.stdout.contains("--scrapes N")
+    expect run_command("--help") == CommandResult { stdout: "{samples.usage}\n" }
+  })
+}
+
+test "a complaint that's too wide for the screen is wrapped" with scenarios {
+  (arguments, stderr) = each(
+    (
+      "-help",
+      """
+        cake: --help needs two dashes (or write each letter as a separate option) (see
+        --help)
+        """,
+    ),
+    (
+      "-scrapes 3",
+      """
+        cake: --scrapes needs two dashes (or write each letter as a separate option)
+        (see --help)
+        """,
+    ),
+    (
+      "--scrapes --help",
+      """
+        cake: --scrapes needs a value after it, and a value that starts with a dash
+        has to be joined to it (see --help)
+        """,
+    ),
+  )
+
+  with_game(() => {
+    expect run_command(arguments) == CommandResult { exit_code: 2, stderr: "{stderr}\n" }
+  })
+}
+
+test "a complaint that repeats a long option stays on one line" with scenarios {
+  option = "--{"z".repeat(80)}"
+  with_game(() => {
+    stderr = "cake: unknown option \"{option}\" (see --help)\n"
+    expect run_command(option) == CommandResult { exit_code: 2, stderr }
   })
 }
 

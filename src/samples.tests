@@ -1193,3 +1193,11 @@ pub const toast_340 = """
 
   Type next for night 341, or quit.
   """
+
+pub const usage = """
+  usage: cake [options] [NIGHT]
+  Who Painted the Cake: work out the order that a dream's painters came in.
+    NIGHT        the case to play, from 1 to 365
+    --scrapes N  scrapes for each night, from 1 to 5 (more if it needs them)
+    -h, --help
+  """
