@@ -84,6 +84,20 @@ test "--help lists --scrapes, and fits the screen" with scenarios {
   })
 }
 
+fn each_argument() -> Text {
+  name = each("", "h", "help", "scrapes", "scrape", "x", "3", "99999999999999999999")
+  "{each("", "-", "--")}{name}{each("", "=2")}"
+}
+
+// Only a complaint that repeats something long may be wider, and none of these is long.
+test "whatever the arguments, every line that's printed fits the screen" with scenarios {
+  arguments = "{each_argument()} {each_argument()}"
+  with_game(() => {
+    shown = run_command(arguments)
+    for line in shown.stdout.lines() + shown.stderr.lines() { expect line.size <= 78 }
+  })
+}
+
 test "a complaint that's too wide for the screen is wrapped" with scenarios {
   (arguments, stderr) = each(
     (
