@@ -32,7 +32,10 @@ None.
   same habits and the same new scenery, even under other names.
 - Every painter has a quirk, and an initial that nobody else on the crew has. Every order can be
   typed by names or by initials. Anyone who can be toasted has a reply of their own.
-- Every picture that can be painted on a flat has its own joke. No line is wider than 78 columns.
+- Every picture that can be painted on a flat has its own joke.
+- No line that the game prints is wider than 78 columns, even in `--help` or a complaint about the
+  command line, which is wrapped. One that repeats more than 40 columns of what I typed isn't
+  wrapped, and may be wider.
 - The true order wins even before the scrapes have proved it, and the ending says that it was early.
 - A wrong order is told why: which flats differ, which scrape rules it out, or that it fits so far.
 - Without `--scrapes`, each night allows one scrape more than a perfect player might need.

@@ -112,4 +112,5 @@ out a crash.
   initials. It checks their scenery, that only one wins each night, the width of every line, and
   that each night opens within a second. The gate doesn't run it, so run it if the nights change.
 - Which command, night, flat or painter your words name is only tested, and so are reading the
-  command line, reading your lines and printing the replies.
+  command line, the width of `--help` and of complaints, reading your lines and printing the
+  replies.

@@ -356,7 +356,8 @@ fn listed(items: [Text]) -> Text {
   "{items[..items.size - 1].join(", ")} and {items[items.size - 1]}"
 }
 
-fn prose(text: Str) -> Text {
+// Wraps a paragraph to fit the screen.
+pub fn prose(text: Str) -> Text {
   wrapping.at_spaces(text.replace("\n", " "), columns, word => F64(word.size)).join("\n")
 }
 

@@ -1,21 +1,30 @@
 import cli
 import io
-import ./game { Game }
+import ./game { Game, prose }
 import ./nights { NightNumber }
 import ./roster { ScrapeCount }
 
-// Who Painted the Cake: work out the order in which a dream's scene painters came through.
+// Who Painted the Cake: work out the order that a dream's painters came in.
 data Options {
   night: NightNumber = 1,  // the case to play, from 1 to 365
-  scrapes: ScrapeCount?,   // scrapes for each night, from 1 to 5 (more if a night needs them)
+  scrapes: ScrapeCount?,   // scrapes for each night, from 1 to 5 (more if it needs them)
 }
 
 Options is cli.Cli { night as "NIGHT", scrapes as "--scrapes N" }
 
 fn main() -> u8 {
-  options = cli.read<Options>("cake", reject_repeats: true) catch e { return cli.report(e) }
+  options = cli.read<Options>("cake", reject_repeats: true) catch e { return complain(e) }
   play(Game.new(options.night, options.scrapes)) catch e { return io.report(1, "cake: {e}") }
   0
+}
+
+// Some of cli's complaints are too wide for the screen, so they're wrapped. One that repeats
+// something long is left whole, since wrapping might not make it fit.
+fn complain(error: cli.Error) -> u8 {
+  is_long = "{error.name}".size > 40
+  if is_long { return cli.report(error) }
+  io.print_error(prose("cake: {error} (see --help)"))
+  error.exit_code()
 }
 
 // Plays until the last night is solved, the player quits or the input ends.

@@ -85,7 +85,7 @@ test "--help lists --scrapes, and fits the screen" with scenarios {
 }
 
 fn each_argument() -> Text {
-  name = each("", "h", "help", "scrapes", "scrape", "x", "3", "99999999999999999999")
+  name = each("", "h", "help", "scrapes", "scrape", "x", "'a b'", "3", "99999999999999999999")
   "{each("", "-", "--")}{name}{each("", "=2")}"
 }
 
@@ -112,6 +112,13 @@ test "a complaint that's too wide for the screen is wrapped" with scenarios {
       """
         cake: --scrapes needs two dashes (or write each letter as a separate option)
         (see --help)
+        """,
+    ),
+    (
+      "'--scrapes 3'",
+      """
+        cake: unknown option "--scrapes 3". To pass it as an argument, put -- before
+        it (see --help)
         """,
     ),
     (
