@@ -398,3 +398,26 @@ test "a raised count is explained when the night follows a toast" with scenarios
     samples.opening_13,
   ])
 }
+
+test "a number straight after a dash or a point isn't a flat, and costs nothing" with scenarios {
+  which_flat = "Scrape which flat? Give one number from 1 to 5."
+  check_sitting(
+    "",
+    "scrape -1\nscrape .1\ns -4\nscrape flat .4\nlook\n"
+      + "scrape - 1\nscrape -1\nscrape 4.\nscrape -2\nnight -3\nnight - 3\n",
+    [
+      samples.opening_1,
+      which_flat,
+      which_flat,
+      which_flat,
+      which_flat,
+      samples.board_1.replace("5 scrapes", "2 scrapes"),
+      samples.one_scraped_1.replace("4 scrapes", "1 scrape"),
+      which_flat,
+      samples.spent_1,
+      which_flat,
+      "Which night? Give one number from 1 to 365.",
+      samples.opening_3,
+    ],
+  )
+}

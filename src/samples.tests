@@ -1201,3 +1201,14 @@ pub const usage = """
     --scrapes N  scrapes for each night, from 1 to 5 (more if it needs them)
     -h, --help
   """
+
+pub const spent_1 = """
+  You scrape a corner of the cake on flat 4, and find a moon.
+
+    Flat     1         2      3           4           5
+    Old      desk      clock  blackboard  exam paper  examiner
+    Beneath  desk      ?      ?           moon        ?
+    New      carousel  moon   whale       cake        brass band
+
+  You have 0 scrapes left.
+  """
