@@ -37,6 +37,39 @@ test "a flat goes by its number or by either picture" {
 expect parsed(each("scrape", "scrape 0", "scrape 6", "scrape 1 2", "s whale")) fails :unknown_flat
 expect parsed("scrape band") fails :several_flats(:brass_band)
 
+table Mark | symbol: Str {
+  space    | " "
+  tab      | "\t"
+  comma    | ","
+  arrow    | ">"
+  dash     | "-"
+  point    | "."
+}
+
+fn typed(marks: [Mark]) -> Text { marks.map(mark => "{mark.symbol}").join("") }
+
+test "only the mark that's directly before a number can stop it being a night or a flat" (
+  before: List<Mark>,
+  after: List<Mark>,
+  flat: Flat,
+  night: NightNumber,
+) {
+  last = each(Mark.all)
+  gap = "{each("", " flat", "-the")}{typed(before)}{last.symbol}"
+  scrape_line = "{each("scrape", "S")}{gap}{flat.number()}{typed(after)}"
+  night_line = "night{gap}{night}{typed(after)}"
+  if last is :dash | :point {
+    expect parsed(scrape_line) fails :unknown_flat
+    expect parsed(night_line) fails :unknown_night
+  } else {
+    expect parsed(scrape_line) == :scrape(flat)
+    expect parsed(night_line) == :night(night)
+  }
+
+  // Before a picture, any mark is only punctuation.
+  expect parsed("scrape{gap}{flat.old_picture.noun}{typed(after)}") == :scrape(flat)
+}
+
 test "an order is names or initials" {
   line = each(
     "order Pim Ines Hattie Cosmo",
