@@ -21,6 +21,7 @@ None.
 8. `--scrapes` changes no night's crew, habits, scenery or true order.
 9. The count of scrapes that I'm shown is the count that I have.
 10. An opening says that my count was raised exactly when it was, with the true numbers.
+11. A line that's refused costs me nothing.
 
 ## Other rules
 - The evidence is the habits, the scenery and the scrapes. A wrong order is free, and isn't evidence.
@@ -47,8 +48,8 @@ None.
 - Scraping a flat again repeats what was found, and costs nothing.
 - The crew is always listed alphabetically, which is never the answer.
 - `night 40` opens that night afresh at any time, even if it's tonight, and `next` opens the
-  following one. `night` with anything but one number from 1 to 365 is refused, as `night -3` and
-  `night .3` are, and so is `next` on night 365. A refusal changes nothing.
+  following one. `night` with anything but one number from 1 to 365 is refused, and so is `next`
+  on night 365.
 - After a toast, only `next`, `night` and `quit` work, and `quit` says just "Good night." Any other
   line that would have got a reply gets the toast's last line again.
 - The game ends with code 0 at night 365's toast, on `quit` or when the input ends. Leaving a night
@@ -57,4 +58,7 @@ None.
   are names or the initials of tonight's crew. So "hi" is Hattie and Ines on night 2, and no order
   on night 1. The full name of anyone who's off shift, even a guest, gets "had the night off".
 - The words "and", "flat", "the" and "then" are skipped, and `,` `.` `>` and `-` count as spaces. So
-  `scrape -1` scrapes flat 1, and a line with nothing else in it gets no reply.
+  a line with nothing else in it gets no reply.
+- A number with `-` or `.` directly before it is neither a night nor a flat. So `night -3` gets
+  "Which night?", and `scrape .1` gets "Scrape which flat?" until the toast, even if that flat is
+  scraped or I have no scrapes left. `scrape - 1`, `scrape 1.` and `scrape -cake` are all scrapes.

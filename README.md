@@ -52,6 +52,7 @@ The case:
   there's a scrape that you're allowed, and once the scrapes are spent, only the true order fits.
 - A scrape uncovers just the flat that you named, and costs one. No other command costs a scrape.
   A scrape is only refused for a true reason, and then nothing changes.
+- A line that's refused changes nothing, so it costs you nothing.
 - Names count as an answer if they're the whole crew, once each, and not otherwise. The true order
   wins the night. Any other is turned down for a true reason, and changes nothing.
 - If there's exactly one cake, its painter is found. Nobody else is picked for the toast.
@@ -111,6 +112,6 @@ out a crash.
 - slow/every_order.py types all 700,512 orders of the year into the built game, by names and by
   initials. It checks their scenery, that only one wins each night, the width of every line, and
   that each night opens within a second. The gate doesn't run it, so run it if the nights change.
-- Which command, night, flat or painter your words name is only tested, and so are reading the
-  command line, the width of `--help` and of complaints, reading your lines and printing the
-  replies.
+- Which command, night, flat or painter your words name is only tested, including that `-1` and `.1`
+  name no night or flat. So are reading the command line, the width of `--help` and of complaints,
+  reading your lines and printing the replies.

@@ -45,7 +45,7 @@ pub fn parse(line: Str, evidence: Evidence) -> Command? {
     ["next"] => :next
     ["night", ..] => :night(parse_night(words[1..], lower))
     ["quit" | "q" | "exit"] => :quit
-    ["scrape" | "s", ..] => :scrape(parse_flat(words[1..].join(" "), evidence))
+    ["scrape" | "s", ..] => :scrape(parse_flat(words[1..].join(" "), lower, evidence))
     ["order", ..] => :answer(parse_order(words[1..], evidence.crew))
     [first, ..] => {
       // Words like "hi" and "who" can be runs of initials too, so one run doesn't make an order.
@@ -57,19 +57,23 @@ pub fn parse(line: Str, evidence: Evidence) -> Command? {
   }
 }
 
+// Splitting the line drops any sign or point, but -3 and .3 are neither a night nor a flat.
+fn has_sign_or_point(number: Str, line: Str) -> Bool {
+  line.contains("-{number}") or line.contains(".{number}")
+}
+
 fn parse_night(words: [Str], line: Str) -> NightNumber {
   [word] = words else fail Mistake.unknown_night
-
-  // Splitting the line dropped any sign or point, but -3 and .3 aren't night 3.
-  if line.contains("-{word}") or line.contains(".{word}") { fail Mistake.unknown_night }
+  if has_sign_or_point(word, line) { fail Mistake.unknown_night }
   number = word.to_int() else fail Mistake.unknown_night
   NightNumber.of(number) else fail Mistake.unknown_night
 }
 
 // A flat goes by its number, by its old picture, or by a new picture that no other flat shows.
-fn parse_flat(name: Str, evidence: Evidence) -> Flat {
+fn parse_flat(name: Str, line: Str, evidence: Evidence) -> Flat {
   for flat in Flat.all {
-    if name == "{flat.number()}" or is_called(flat.old_picture, name) { return flat }
+    if name == "{flat.number()}" and not has_sign_or_point(name, line) { return flat }
+    if is_called(flat.old_picture, name) { return flat }
   }
 
   match Flat.all.filter(flat => is_called(evidence.scenery[Int(flat)], name)) {

@@ -208,6 +208,7 @@ test "after the toast, a line that doesn't lead anywhere gets its last line agai
   toasted = copy game
   line = each("look", "hint", "help", "scrape 4", "scrape 9", "ipbo", "obip", "pim", "tansy", "hi")
   expect game.say(line) == "Type next for night 2, or quit."
+  expect game.say("scrape -1") == "Type next for night 2, or quit."
   expect game.say("night 0") == "Which night? Give one number from 1 to 365."
   expect game.respond("the") is none
   expect game == toasted and not game.is_over
