@@ -157,267 +157,243 @@ test "each reply is printed whole and in turn, and a blank line gets none" with 
   })
 }
 
-// Expects just these screens, which are the opening and then each reply.
-fn check_sitting(arguments: Str, input: Str, shown: [Str]) {
-  stdout = "{shown.join("\n\n\n")}\n\n"
+// A line that the player types, and the whole reply.
+type Turn = (Text, Text)
+
+const no_reply = ""
+
+fn transcript(opening: Str, turns: [Turn]) -> Text {
+  replies = turns.map(turn => "{turn.1}").filter(reply => reply != no_reply)
+  "{(["{opening}"] + replies).join("\n\n\n")}\n\n"
+}
+
+// Expects this opening and these replies, and nothing else.
+fn check_sitting(arguments: Str, opening: Str, turns: [Turn]) {
+  input = turns.map(turn => "{turn.0}\n").join("")
   with_game(() => {
-    expect run_command(arguments, input: input) == CommandResult { stdout }
+    expect run_command(arguments, input: input)
+      == CommandResult { stdout: transcript(opening, turns) }
   })
 }
 
 test "help lists the new commands, and next gives nothing away" with scenarios {
-  check_sitting("", "help\nnext\nquit\n", [
-    samples.opening_1,
-    samples.help_1,
-    samples.opening_2,
-    "The crew drink to persons unknown. Good night.",
+  check_sitting("", samples.opening_1, [
+    ("help", samples.help_1),
+    ("next", samples.opening_2),
+    ("quit", "The crew drink to persons unknown. Good night."),
   ])
 }
 
 test "after the toast, only next, night and quit lead anywhere" with scenarios {
-  check_sitting("", "ipbo\nlook\n\nscrape 4\nipbo\nnight 0\nnext\nhint\nquit\n", [
-    samples.opening_1,
-    samples.early_toast_1,
-    "Type next for night 2, or quit.",
-    "Type next for night 2, or quit.",
-    "Type next for night 2, or quit.",
-    "Which night? Give one number from 1 to 365.",
-    samples.opening_2,
-    "Several orders still fit. They disagree about what's beneath flat 1.",
-    "The crew drink to persons unknown. Good night.",
+  check_sitting("", samples.opening_1, [
+    ("ipbo", samples.early_toast_1),
+    ("look", "Type next for night 2, or quit."),
+    ("", no_reply),
+    ("scrape 4", "Type next for night 2, or quit."),
+    ("ipbo", "Type next for night 2, or quit."),
+    ("night 0", "Which night? Give one number from 1 to 365."),
+    ("next", samples.opening_2),
+    ("hint", "Several orders still fit. They disagree about what's beneath flat 1."),
+    ("quit", "The crew drink to persons unknown. Good night."),
   ])
 }
 
 test "quitting after the toast says just good night" with scenarios {
-  check_sitting("1", "scrape cake\nipbo\nquit\nnext\n", [
-    samples.opening_1,
-    samples.scraped_cake_1,
-    samples.toast_1,
-    "Good night.",
+  check_sitting("1", samples.opening_1, [
+    ("scrape cake", samples.scraped_cake_1),
+    ("ipbo", samples.toast_1),
+    ("quit", "Good night."),
+    ("next", no_reply),
   ])
 }
 
 test "tonight can be opened afresh" with scenarios {
-  check_sitting("", "scrape 4\nhint\nhint\nnight 1\nhint\nscrape 4\nhint\n", [
-    samples.opening_1,
-    samples.scraped_cake_1,
-    "Only one order fits now. First came Ines.",
-    "Only one order fits now. First came Ines, then Pim.",
-    samples.opening_1,
-    "Several orders still fit. They disagree about what's beneath flat 4.",
-    samples.scraped_cake_1,
-    "Only one order fits now. First came Ines.",
+  check_sitting("", samples.opening_1, [
+    ("scrape 4", samples.scraped_cake_1),
+    ("hint", "Only one order fits now. First came Ines."),
+    ("hint", "Only one order fits now. First came Ines, then Pim."),
+    ("night 1", samples.opening_1),
+    ("hint", "Several orders still fit. They disagree about what's beneath flat 4."),
+    ("scrape 4", samples.scraped_cake_1),
+    ("hint", "Only one order fits now. First came Ines."),
   ])
 }
 
 test "night opens any night after a toast" with scenarios {
-  check_sitting("12", "pthiwc\nhint\nNight 3\nlook\n", [
-    samples.opening_12,
-    samples.early_toast_12,
-    "Type next for night 13, or quit.",
-    samples.opening_3,
-    samples.board_3,
+  check_sitting("12", samples.opening_12, [
+    ("pthiwc", samples.early_toast_12),
+    ("hint", "Type next for night 13, or quit."),
+    ("Night 3", samples.opening_3),
+    ("look", samples.board_3),
   ])
 }
 
 test "a night that isn't one changes nothing" with scenarios {
-  check_sitting("", "scrape 4\nnight\nnight 366\nnight 2 3\nnight two\nlook\n", [
-    samples.opening_1,
-    samples.scraped_cake_1,
-    "Which night? Give one number from 1 to 365.",
-    "Which night? Give one number from 1 to 365.",
-    "Which night? Give one number from 1 to 365.",
-    "Which night? Give one number from 1 to 365.",
-    samples.scraped_board_1,
+  check_sitting("", samples.opening_1, [
+    ("scrape 4", samples.scraped_cake_1),
+    ("night", "Which night? Give one number from 1 to 365."),
+    ("night 366", "Which night? Give one number from 1 to 365."),
+    ("night 2 3", "Which night? Give one number from 1 to 365."),
+    ("night two", "Which night? Give one number from 1 to 365."),
+    ("look", samples.scraped_board_1),
   ])
 }
 
 test "initials stand only for tonight's crew" with scenarios {
-  check_sitting("", "hi\nHattie Ines\nip\nnight 2\nhi\nipbo\n", [
-    samples.opening_1,
-    "That isn't a command or an order. Type help to see what is.",
-    "Hattie had the night off. Tonight's crew are Bram, Ines, Odile and Pim.",
-    "Name the whole crew on one line. You left out Bram and Odile.",
-    samples.opening_2,
-    "Name the whole crew on one line. You left out Cosmo and Pim.",
-    "That isn't a command or an order. Type help to see what is.",
+  check_sitting("", samples.opening_1, [
+    ("hi", "That isn't a command or an order. Type help to see what is."),
+    ("Hattie Ines", "Hattie had the night off. Tonight's crew are Bram, Ines, Odile and Pim."),
+    ("ip", "Name the whole crew on one line. You left out Bram and Odile."),
+    ("night 2", samples.opening_2),
+    ("hi", "Name the whole crew on one line. You left out Cosmo and Pim."),
+    ("ipbo", "That isn't a command or an order. Type help to see what is."),
   ])
 }
 
 test "five scrapes uncover every flat, and scraping one again is free" with scenarios {
-  check_sitting(
-    "--scrapes 5",
-    "scrape 1\nscrape 2\nscrape 3\nscrape 2\nscrape 5\nscrape 4\nlook\nscrape 4\nipbo\nquit\n",
-    [
-      samples.opening_1.replace("2 scrapes", "5 scrapes"),
-      samples.one_scraped_1,
-      samples.two_scraped_1,
-      samples.three_scraped_1,
-      "You've scraped flat 2, and found a clock.",
-      samples.four_scraped_1,
-      samples.all_scraped_1,
-      samples.all_scraped_board_1,
-      "You've scraped flat 4, and found a moon.",
-      samples.toast_1,
-      "Good night.",
-    ],
-  )
+  check_sitting("--scrapes 5", samples.opening_1.replace("2 scrapes", "5 scrapes"), [
+    ("scrape 1", samples.one_scraped_1),
+    ("scrape 2", samples.two_scraped_1),
+    ("scrape 3", samples.three_scraped_1),
+    ("scrape 2", "You've scraped flat 2, and found a clock."),
+    ("scrape 5", samples.four_scraped_1),
+    ("scrape 4", samples.all_scraped_1),
+    ("look", samples.all_scraped_board_1),
+    ("scrape 4", "You've scraped flat 4, and found a moon."),
+    ("ipbo", samples.toast_1),
+    ("quit", "Good night."),
+  ])
 }
 
 test "a single scrape can't be wasted, and the next night has one too" with scenarios {
-  check_sitting(
-    "--scrapes 1",
-    "scrape 1\nhint\nscrape 4\nscrape 2\nhint\nipbo\nnext\nlook\nquit\n",
-    [
-      samples.opening_1.replace("2 scrapes", "1 scrape"),
-      samples.caught_wrist,
-      "Several orders still fit. They disagree about what's beneath flat 4.",
-      samples.scraped_cake_1.replace("1 scrape", "0 scrapes"),
-      "You have no scrapes left, and need none: only one order fits what you've seen.",
-      "Only one order fits now. First came Ines.",
-      samples.toast_1,
-      samples.opening_2.replace("2 scrapes", "1 scrape"),
-      samples.board_2,
-      "The crew drink to persons unknown. Good night.",
-    ],
-  )
+  check_sitting("--scrapes 1", samples.opening_1.replace("2 scrapes", "1 scrape"), [
+    ("scrape 1", samples.caught_wrist),
+    ("hint", "Several orders still fit. They disagree about what's beneath flat 4."),
+    ("scrape 4", samples.scraped_cake_1.replace("1 scrape", "0 scrapes")),
+    ("scrape 2", "You have no scrapes left, and need none: only one order fits what you've seen."),
+    ("hint", "Only one order fits now. First came Ines."),
+    ("ipbo", samples.toast_1),
+    ("next", samples.opening_2.replace("2 scrapes", "1 scrape")),
+    ("look", samples.board_2),
+    ("quit", "The crew drink to persons unknown. Good night."),
+  ])
 }
 
 test "the count may follow the night, and two scrapes solve night 13" with scenarios {
-  check_sitting(
-    "13 --scrapes 2",
-    "scrape 2\nscrape 5\nscrape 3\nhint\nscrape 1\nscrape 4\ntgpjf\nnext\nquit\n",
-    [
-      samples.opening_13,
-      samples.caught_wrist,
-      samples.one_scraped_13,
-      samples.caught_wrist,
-      "Several orders still fit. They disagree about what's beneath flat 1.",
-      samples.two_scraped_13,
-      "You have no scrapes left, and need none: only one order fits what you've seen.",
-      samples.toast_13,
-      samples.opening_14,
-      "The crew drink to persons unknown. Good night.",
-    ],
-  )
+  check_sitting("13 --scrapes 2", samples.opening_13, [
+    ("scrape 2", samples.caught_wrist),
+    ("scrape 5", samples.one_scraped_13),
+    ("scrape 3", samples.caught_wrist),
+    ("hint", "Several orders still fit. They disagree about what's beneath flat 1."),
+    ("scrape 1", samples.two_scraped_13),
+    ("scrape 4", "You have no scrapes left, and need none: only one order fits what you've seen."),
+    ("tgpjf", samples.toast_13),
+    ("next", samples.opening_14),
+    ("quit", "The crew drink to persons unknown. Good night."),
+  ])
 }
 
 test "the count lasts for the sitting, and unused scrapes aren't carried over" with scenarios {
-  check_sitting(
-    "--scrapes 5 12",
-    "scrape 2\nnext\nscrape 3\nnight 13\nnight 365\nnight 1\nlook\n",
-    [
-      samples.opening_12.replace("3 scrapes", "5 scrapes"),
-      samples.scraped_moon_12,
-      samples.opening_13.replace("2 scrapes", "5 scrapes"),
-      samples.scraped_band_13,
-      samples.opening_13.replace("2 scrapes", "5 scrapes"),
-      samples.opening_365,
-      samples.opening_1.replace("2 scrapes", "5 scrapes"),
-      samples.board_1,
-    ],
-  )
+  check_sitting("--scrapes 5 12", samples.opening_12.replace("3 scrapes", "5 scrapes"), [
+    ("scrape 2", samples.scraped_moon_12),
+    ("next", samples.opening_13.replace("2 scrapes", "5 scrapes")),
+    ("scrape 3", samples.scraped_band_13),
+    ("night 13", samples.opening_13.replace("2 scrapes", "5 scrapes")),
+    ("night 365", samples.opening_365),
+    ("night 1", samples.opening_1.replace("2 scrapes", "5 scrapes")),
+    ("look", samples.board_1),
+  ])
 }
 
 test "the last night is won without the spare" with scenarios {
-  check_sitting(
-    "365 --scrapes 3",
-    "scrape 1\nhint\nscrape 3\nscrape 4\nscrape 5\nlook\nfihvwku\n",
-    [
-      samples.opening_365.replace("5 scrapes", "3 scrapes"),
-      samples.caught_wrist,
-      "Several orders still fit. They disagree about what's beneath flat 3.",
-      samples.one_scraped_365,
-      samples.two_scraped_365,
-      samples.three_scraped_365,
-      samples.scraped_board_365,
-      samples.toast_365,
-    ],
-  )
+  check_sitting("365 --scrapes 3", samples.opening_365.replace("5 scrapes", "3 scrapes"), [
+    ("scrape 1", samples.caught_wrist),
+    ("hint", "Several orders still fit. They disagree about what's beneath flat 3."),
+    ("scrape 3", samples.one_scraped_365),
+    ("scrape 4", samples.two_scraped_365),
+    ("scrape 5", samples.three_scraped_365),
+    ("look", samples.scraped_board_365),
+    ("fihvwku", samples.toast_365),
+  ])
 }
 
 test "without the option each night has its usual count, and night -3 isn't night 3"
     with scenarios {
-  check_sitting("200", "scrape 1\nnight -3\nnight .3\nlook\nnight 1\nquit\n", [
-    samples.opening_200,
-    samples.one_scraped_200,
-    "Which night? Give one number from 1 to 365.",
-    "Which night? Give one number from 1 to 365.",
-    samples.scraped_board_200,
-    samples.opening_1,
-    "The crew drink to persons unknown. Good night.",
+  check_sitting("200", samples.opening_200, [
+    ("scrape 1", samples.one_scraped_200),
+    ("night -3", "Which night? Give one number from 1 to 365."),
+    ("night .3", "Which night? Give one number from 1 to 365."),
+    ("look", samples.scraped_board_200),
+    ("night 1", samples.opening_1),
+    ("quit", "The crew drink to persons unknown. Good night."),
   ])
 }
 
 // Vesper paints a brass band, and has a habit for brass bands too.
 test "the opening and help say that a painter gives a flat one coat at most" with scenarios {
-  check_sitting("16", "help\nscrape 4\nscrape 5\niyvpb\nquit\n", [
-    samples.opening_16,
-    samples.help_16,
-    samples.one_scraped_16,
-    samples.two_scraped_16,
-    samples.toast_16,
-    "Good night.",
+  check_sitting("16", samples.opening_16, [
+    ("help", samples.help_16),
+    ("scrape 4", samples.one_scraped_16),
+    ("scrape 5", samples.two_scraped_16),
+    ("iyvpb", samples.toast_16),
+    ("quit", "Good night."),
   ])
 }
 
 test "a raised count is explained whenever the night opens, and nowhere else" with scenarios {
-  check_sitting("341 --scrapes 2", "look\nhelp\nscrape 1\nnight 341\nquit\n", [
-    samples.raised_opening_341,
-    samples.board_341,
-    samples.help_341,
-    samples.one_scraped_341,
-    samples.raised_opening_341,
-    "The crew drink to persons unknown. Good night.",
+  check_sitting("341 --scrapes 2", samples.raised_opening_341, [
+    ("look", samples.board_341),
+    ("help", samples.help_341),
+    ("scrape 1", samples.one_scraped_341),
+    ("night 341", samples.raised_opening_341),
+    ("quit", "The crew drink to persons unknown. Good night."),
   ])
 }
 
 test "only the nights that raise the count say so, each with its own number" with scenarios {
-  check_sitting("--scrapes 1 2", "next\nnext\nnight 365\nquit\n", [
-    samples.opening_2.replace("2 scrapes", "1 scrape"),
-    samples.opening_3.replace(
-      "3 scrapes left.",
-      "2 scrapes left.\n\nYou asked for 1, but this night may need 2.",
+  check_sitting("--scrapes 1 2", samples.opening_2.replace("2 scrapes", "1 scrape"), [
+    (
+      "next",
+      samples.opening_3.replace(
+        "3 scrapes left.",
+        "2 scrapes left.\n\nYou asked for 1, but this night may need 2.",
+      ),
     ),
-    samples.opening_4,
-    samples.opening_365.replace(
-      "5 scrapes left.",
-      "3 scrapes left.\n\nYou asked for 1, but this night may need 3.",
+    ("next", samples.opening_4),
+    (
+      "night 365",
+      samples.opening_365.replace(
+        "5 scrapes left.",
+        "3 scrapes left.\n\nYou asked for 1, but this night may need 3.",
+      ),
     ),
-    "The crew drink to persons unknown. Good night.",
+    ("quit", "The crew drink to persons unknown. Good night."),
   ])
 }
 
 test "a raised count is explained when the night follows a toast" with scenarios {
-  check_sitting("--scrapes 2 340", "scrape 1\nscrape 2\nidkzhpj\nnext\nnight 13\n", [
-    samples.opening_340,
-    samples.one_scraped_340,
-    samples.two_scraped_340,
-    samples.toast_340,
-    samples.raised_opening_341,
-    samples.opening_13,
+  check_sitting("--scrapes 2 340", samples.opening_340, [
+    ("scrape 1", samples.one_scraped_340),
+    ("scrape 2", samples.two_scraped_340),
+    ("idkzhpj", samples.toast_340),
+    ("next", samples.raised_opening_341),
+    ("night 13", samples.opening_13),
   ])
 }
 
 test "a number straight after a dash or a point isn't a flat, and costs nothing" with scenarios {
   which_flat = "Scrape which flat? Give one number from 1 to 5."
-  check_sitting(
-    "",
-    "scrape -1\nscrape .1\ns -4\nscrape flat .4\nlook\n"
-      + "scrape - 1\nscrape -1\nscrape 4.\nscrape -2\nnight -3\nnight - 3\n",
-    [
-      samples.opening_1,
-      which_flat,
-      which_flat,
-      which_flat,
-      which_flat,
-      samples.board_1.replace("5 scrapes", "2 scrapes"),
-      samples.one_scraped_1.replace("4 scrapes", "1 scrape"),
-      which_flat,
-      samples.spent_1,
-      which_flat,
-      "Which night? Give one number from 1 to 365.",
-      samples.opening_3,
-    ],
-  )
+  check_sitting("", samples.opening_1, [
+    ("scrape -1", which_flat),
+    ("scrape .1", which_flat),
+    ("s -4", which_flat),
+    ("scrape flat .4", which_flat),
+    ("look", samples.board_1.replace("5 scrapes", "2 scrapes")),
+    ("scrape - 1", samples.one_scraped_1.replace("4 scrapes", "1 scrape")),
+    ("scrape -1", which_flat),
+    ("scrape 4.", samples.spent_1),
+    ("scrape -2", which_flat),
+    ("night -3", "Which night? Give one number from 1 to 365."),
+    ("night - 3", samples.opening_3),
+  ])
 }
