@@ -1,6 +1,10 @@
 import server/scenarios { CommandResult, run_command }
 import ./nights
 import ./samples
+import ./samples/boards {
+  night_1, night_2, night_3, night_4, night_12, night_13, night_14, night_16, night_200, night_340,
+  night_341, night_365,
+}
 
 fn with_game(scene: fn()) { scenarios.run(main, autostart: false, scene) }
 
@@ -177,30 +181,30 @@ fn check_sitting(arguments: Str, opening: Str, turns: [Turn]) {
 }
 
 test "help lists the new commands, and next gives nothing away" with scenarios {
-  check_sitting("", samples.opening_1, [
-    ("help", samples.help_1),
-    ("next", samples.opening_2),
+  check_sitting("", night_1.opening(scrapes: 2), [
+    ("help", night_1.help()),
+    ("next", night_2.opening(scrapes: 2)),
     ("quit", "The crew drink to persons unknown. Good night."),
   ])
 }
 
 test "after the toast, only next, night and quit lead anywhere" with scenarios {
-  check_sitting("", samples.opening_1, [
+  check_sitting("", night_1.opening(scrapes: 2), [
     ("ipbo", samples.early_toast_1),
     ("look", "Type next for night 2, or quit."),
     ("", no_reply),
     ("scrape 4", "Type next for night 2, or quit."),
     ("ipbo", "Type next for night 2, or quit."),
     ("night 0", "Which night? Give one number from 1 to 365."),
-    ("next", samples.opening_2),
+    ("next", night_2.opening(scrapes: 2)),
     ("hint", "Several orders still fit. They disagree about what's beneath flat 1."),
     ("quit", "The crew drink to persons unknown. Good night."),
   ])
 }
 
 test "quitting after the toast says just good night" with scenarios {
-  check_sitting("1", samples.opening_1, [
-    ("scrape cake", samples.scraped_cake_1),
+  check_sitting("1", night_1.opening(scrapes: 2), [
+    ("scrape cake", night_1.scraped(flat: 4, beneath: "? | ? | ? | moon | ?", left: 1)),
     ("ipbo", samples.toast_1),
     ("quit", "Good night."),
     ("next", no_reply),
@@ -208,57 +212,63 @@ test "quitting after the toast says just good night" with scenarios {
 }
 
 test "tonight can be opened afresh" with scenarios {
-  check_sitting("", samples.opening_1, [
-    ("scrape 4", samples.scraped_cake_1),
+  check_sitting("", night_1.opening(scrapes: 2), [
+    ("scrape 4", night_1.scraped(flat: 4, beneath: "? | ? | ? | moon | ?", left: 1)),
     ("hint", "Only one order fits now. First came Ines."),
     ("hint", "Only one order fits now. First came Ines, then Pim."),
-    ("night 1", samples.opening_1),
+    ("night 1", night_1.opening(scrapes: 2)),
     ("hint", "Several orders still fit. They disagree about what's beneath flat 4."),
-    ("scrape 4", samples.scraped_cake_1),
+    ("scrape 4", night_1.scraped(flat: 4, beneath: "? | ? | ? | moon | ?", left: 1)),
     ("hint", "Only one order fits now. First came Ines."),
   ])
 }
 
 test "night opens any night after a toast" with scenarios {
-  check_sitting("12", samples.opening_12, [
+  check_sitting("12", night_12.opening(scrapes: 3), [
     ("pthiwc", samples.early_toast_12),
     ("hint", "Type next for night 13, or quit."),
-    ("Night 3", samples.opening_3),
-    ("look", samples.board_3),
+    ("Night 3", night_3.opening(scrapes: 3)),
+    ("look", night_3.board(beneath: "? | ? | ? | ? | ?", left: 3)),
   ])
 }
 
 test "a night that isn't one changes nothing" with scenarios {
-  check_sitting("", samples.opening_1, [
-    ("scrape 4", samples.scraped_cake_1),
+  check_sitting("", night_1.opening(scrapes: 2), [
+    ("scrape 4", night_1.scraped(flat: 4, beneath: "? | ? | ? | moon | ?", left: 1)),
     ("night", "Which night? Give one number from 1 to 365."),
     ("night 366", "Which night? Give one number from 1 to 365."),
     ("night 2 3", "Which night? Give one number from 1 to 365."),
     ("night two", "Which night? Give one number from 1 to 365."),
-    ("look", samples.scraped_board_1),
+    ("look", night_1.board(beneath: "? | ? | ? | moon | ?", left: 1)),
   ])
 }
 
 test "initials stand only for tonight's crew" with scenarios {
-  check_sitting("", samples.opening_1, [
+  check_sitting("", night_1.opening(scrapes: 2), [
     ("hi", "That isn't a command or an order. Type help to see what is."),
     ("Hattie Ines", "Hattie had the night off. Tonight's crew are Bram, Ines, Odile and Pim."),
     ("ip", "Name the whole crew on one line. You left out Bram and Odile."),
-    ("night 2", samples.opening_2),
+    ("night 2", night_2.opening(scrapes: 2)),
     ("hi", "Name the whole crew on one line. You left out Cosmo and Pim."),
     ("ipbo", "That isn't a command or an order. Type help to see what is."),
   ])
 }
 
 test "five scrapes uncover every flat, and scraping one again is free" with scenarios {
-  check_sitting("--scrapes 5", samples.opening_1.replace("2 scrapes", "5 scrapes"), [
-    ("scrape 1", samples.one_scraped_1),
-    ("scrape 2", samples.two_scraped_1),
-    ("scrape 3", samples.three_scraped_1),
+  check_sitting("--scrapes 5", night_1.opening(scrapes: 5), [
+    ("scrape 1", night_1.scraped(flat: 1, beneath: "desk | ? | ? | ? | ?", left: 4)),
+    ("scrape 2", night_1.scraped(flat: 2, beneath: "desk | clock | ? | ? | ?", left: 3)),
+    ("scrape 3", night_1.scraped(flat: 3, beneath: "desk | clock | blackboard | ? | ?", left: 2)),
     ("scrape 2", "You've scraped flat 2, and found a clock."),
-    ("scrape 5", samples.four_scraped_1),
-    ("scrape 4", samples.all_scraped_1),
-    ("look", samples.all_scraped_board_1),
+    (
+      "scrape 5",
+      night_1.scraped(flat: 5, beneath: "desk | clock | blackboard | ? | examiner", left: 1),
+    ),
+    (
+      "scrape 4",
+      night_1.scraped(flat: 4, beneath: "desk | clock | blackboard | moon | examiner", left: 0),
+    ),
+    ("look", night_1.board(beneath: "desk | clock | blackboard | moon | examiner", left: 0)),
     ("scrape 4", "You've scraped flat 4, and found a moon."),
     ("ipbo", samples.toast_1),
     ("quit", "Good night."),
@@ -266,134 +276,122 @@ test "five scrapes uncover every flat, and scraping one again is free" with scen
 }
 
 test "a single scrape can't be wasted, and the next night has one too" with scenarios {
-  check_sitting("--scrapes 1", samples.opening_1.replace("2 scrapes", "1 scrape"), [
+  check_sitting("--scrapes 1", night_1.opening(scrapes: 1), [
     ("scrape 1", samples.caught_wrist),
     ("hint", "Several orders still fit. They disagree about what's beneath flat 4."),
-    ("scrape 4", samples.scraped_cake_1.replace("1 scrape", "0 scrapes")),
+    ("scrape 4", night_1.scraped(flat: 4, beneath: "? | ? | ? | moon | ?", left: 0)),
     ("scrape 2", "You have no scrapes left, and need none: only one order fits what you've seen."),
     ("hint", "Only one order fits now. First came Ines."),
     ("ipbo", samples.toast_1),
-    ("next", samples.opening_2.replace("2 scrapes", "1 scrape")),
-    ("look", samples.board_2),
+    ("next", night_2.opening(scrapes: 1)),
+    ("look", night_2.board(beneath: "? | ? | ? | ? | ?", left: 1)),
     ("quit", "The crew drink to persons unknown. Good night."),
   ])
 }
 
 test "the count may follow the night, and two scrapes solve night 13" with scenarios {
-  check_sitting("13 --scrapes 2", samples.opening_13, [
+  check_sitting("13 --scrapes 2", night_13.opening(scrapes: 2), [
     ("scrape 2", samples.caught_wrist),
-    ("scrape 5", samples.one_scraped_13),
+    ("scrape 5", night_13.scraped(flat: 5, beneath: "? | ? | ? | ? | drum", left: 1)),
     ("scrape 3", samples.caught_wrist),
     ("hint", "Several orders still fit. They disagree about what's beneath flat 1."),
-    ("scrape 1", samples.two_scraped_13),
+    ("scrape 1", night_13.scraped(flat: 1, beneath: "desk | ? | ? | ? | drum", left: 0)),
     ("scrape 4", "You have no scrapes left, and need none: only one order fits what you've seen."),
     ("tgpjf", samples.toast_13),
-    ("next", samples.opening_14),
+    ("next", night_14.opening(scrapes: 2)),
     ("quit", "The crew drink to persons unknown. Good night."),
   ])
 }
 
 test "the count lasts for the sitting, and unused scrapes aren't carried over" with scenarios {
-  check_sitting("--scrapes 5 12", samples.opening_12.replace("3 scrapes", "5 scrapes"), [
-    ("scrape 2", samples.scraped_moon_12),
-    ("next", samples.opening_13.replace("2 scrapes", "5 scrapes")),
-    ("scrape 3", samples.scraped_band_13),
-    ("night 13", samples.opening_13.replace("2 scrapes", "5 scrapes")),
-    ("night 365", samples.opening_365),
-    ("night 1", samples.opening_1.replace("2 scrapes", "5 scrapes")),
-    ("look", samples.board_1),
+  check_sitting("--scrapes 5 12", night_12.opening(scrapes: 5), [
+    ("scrape 2", night_12.scraped(flat: 2, beneath: "? | drum | ? | ? | ?", left: 4)),
+    ("next", night_13.opening(scrapes: 5)),
+    ("scrape 3", night_13.scraped(flat: 3, beneath: "? | ? | blackboard | ? | ?", left: 4)),
+    ("night 13", night_13.opening(scrapes: 5)),
+    ("night 365", night_365.opening(scrapes: 5)),
+    ("night 1", night_1.opening(scrapes: 5)),
+    ("look", night_1.board(beneath: "? | ? | ? | ? | ?", left: 5)),
   ])
 }
 
 test "the last night is won without the spare" with scenarios {
-  check_sitting("365 --scrapes 3", samples.opening_365.replace("5 scrapes", "3 scrapes"), [
+  check_sitting("365 --scrapes 3", night_365.opening(scrapes: 3), [
     ("scrape 1", samples.caught_wrist),
     ("hint", "Several orders still fit. They disagree about what's beneath flat 3."),
-    ("scrape 3", samples.one_scraped_365),
-    ("scrape 4", samples.two_scraped_365),
-    ("scrape 5", samples.three_scraped_365),
-    ("look", samples.scraped_board_365),
+    ("scrape 3", night_365.scraped(flat: 3, beneath: "? | ? | carousel | ? | ?", left: 2)),
+    ("scrape 4", night_365.scraped(flat: 4, beneath: "? | ? | carousel | boat | ?", left: 1)),
+    ("scrape 5", night_365.scraped(flat: 5, beneath: "? | ? | carousel | boat | boat", left: 0)),
+    ("look", night_365.board(beneath: "? | ? | carousel | boat | boat", left: 0)),
     ("fihvwku", samples.toast_365),
   ])
 }
 
 test "without the option each night has its usual count, and night -3 isn't night 3"
     with scenarios {
-  check_sitting("200", samples.opening_200, [
-    ("scrape 1", samples.one_scraped_200),
+  check_sitting("200", night_200.opening(scrapes: 3), [
+    ("scrape 1", night_200.scraped(flat: 1, beneath: "desk | ? | ? | ? | ?", left: 2)),
     ("night -3", "Which night? Give one number from 1 to 365."),
     ("night .3", "Which night? Give one number from 1 to 365."),
-    ("look", samples.scraped_board_200),
-    ("night 1", samples.opening_1),
+    ("look", night_200.board(beneath: "desk | ? | ? | ? | ?", left: 2)),
+    ("night 1", night_1.opening(scrapes: 2)),
     ("quit", "The crew drink to persons unknown. Good night."),
   ])
 }
 
 // Vesper paints a brass band, and has a habit for brass bands too.
 test "the opening and help say that a painter gives a flat one coat at most" with scenarios {
-  check_sitting("16", samples.opening_16, [
-    ("help", samples.help_16),
-    ("scrape 4", samples.one_scraped_16),
-    ("scrape 5", samples.two_scraped_16),
+  check_sitting("16", night_16.opening(scrapes: 3), [
+    ("help", night_16.help()),
+    ("scrape 4", night_16.scraped(flat: 4, beneath: "? | ? | ? | boat | ?", left: 2)),
+    ("scrape 5", night_16.scraped(flat: 5, beneath: "? | ? | ? | boat | moon", left: 1)),
     ("iyvpb", samples.toast_16),
     ("quit", "Good night."),
   ])
 }
 
 test "a raised count is explained whenever the night opens, and nowhere else" with scenarios {
-  check_sitting("341 --scrapes 2", samples.raised_opening_341, [
-    ("look", samples.board_341),
-    ("help", samples.help_341),
-    ("scrape 1", samples.one_scraped_341),
-    ("night 341", samples.raised_opening_341),
+  check_sitting("341 --scrapes 2", night_341.raised_opening(asked: 2, scrapes: 3), [
+    ("look", night_341.board(beneath: "? | ? | ? | ? | ?", left: 3)),
+    ("help", night_341.help()),
+    ("scrape 1", night_341.scraped(flat: 1, beneath: "moon | ? | ? | ? | ?", left: 2)),
+    ("night 341", night_341.raised_opening(asked: 2, scrapes: 3)),
     ("quit", "The crew drink to persons unknown. Good night."),
   ])
 }
 
 test "only the nights that raise the count say so, each with its own number" with scenarios {
-  check_sitting("--scrapes 1 2", samples.opening_2.replace("2 scrapes", "1 scrape"), [
-    (
-      "next",
-      samples.opening_3.replace(
-        "3 scrapes left.",
-        "2 scrapes left.\n\nYou asked for 1, but this night may need 2.",
-      ),
-    ),
-    ("next", samples.opening_4),
-    (
-      "night 365",
-      samples.opening_365.replace(
-        "5 scrapes left.",
-        "3 scrapes left.\n\nYou asked for 1, but this night may need 3.",
-      ),
-    ),
+  check_sitting("--scrapes 1 2", night_2.opening(scrapes: 1), [
+    ("next", night_3.raised_opening(asked: 1, scrapes: 2)),
+    ("next", night_4.opening(scrapes: 1)),
+    ("night 365", night_365.raised_opening(asked: 1, scrapes: 3)),
     ("quit", "The crew drink to persons unknown. Good night."),
   ])
 }
 
 test "a raised count is explained when the night follows a toast" with scenarios {
-  check_sitting("--scrapes 2 340", samples.opening_340, [
-    ("scrape 1", samples.one_scraped_340),
-    ("scrape 2", samples.two_scraped_340),
+  check_sitting("--scrapes 2 340", night_340.opening(scrapes: 2), [
+    ("scrape 1", night_340.scraped(flat: 1, beneath: "drum | ? | ? | ? | ?", left: 1)),
+    ("scrape 2", night_340.scraped(flat: 2, beneath: "drum | moon | ? | ? | ?", left: 0)),
     ("idkzhpj", samples.toast_340),
-    ("next", samples.raised_opening_341),
-    ("night 13", samples.opening_13),
+    ("next", night_341.raised_opening(asked: 2, scrapes: 3)),
+    ("night 13", night_13.opening(scrapes: 2)),
   ])
 }
 
 test "a number straight after a dash or a point isn't a flat, and costs nothing" with scenarios {
   which_flat = "Scrape which flat? Give one number from 1 to 5."
-  check_sitting("", samples.opening_1, [
+  check_sitting("", night_1.opening(scrapes: 2), [
     ("scrape -1", which_flat),
     ("scrape .1", which_flat),
     ("s -4", which_flat),
     ("scrape flat .4", which_flat),
-    ("look", samples.board_1.replace("5 scrapes", "2 scrapes")),
-    ("scrape - 1", samples.one_scraped_1.replace("4 scrapes", "1 scrape")),
+    ("look", night_1.board(beneath: "? | ? | ? | ? | ?", left: 2)),
+    ("scrape - 1", night_1.scraped(flat: 1, beneath: "desk | ? | ? | ? | ?", left: 1)),
     ("scrape -1", which_flat),
-    ("scrape 4.", samples.spent_1),
+    ("scrape 4.", night_1.scraped(flat: 4, beneath: "desk | ? | ? | moon | ?", left: 0)),
     ("scrape -2", which_flat),
     ("night -3", "Which night? Give one number from 1 to 365."),
-    ("night - 3", samples.opening_3),
+    ("night - 3", night_3.opening(scrapes: 3)),
   ])
 }
