@@ -1,6 +1,6 @@
 import server/scenarios { CommandResult, run_command }
 import ./nights
-import ./samples
+import ./samples/answers { win_1, win_12, win_13, win_16, win_340, win_365 }
 import ./samples/boards {
   night_1, night_2, night_3, night_4, night_12, night_13, night_14, night_16, night_200, night_340,
   night_341, night_365,
@@ -83,8 +83,16 @@ test "anything but one count of scrapes from 1 to 5 is refused" with scenarios {
 }
 
 test "--help lists --scrapes, and fits the screen" with scenarios {
+  usage = """
+    usage: cake [options] [NIGHT]
+    Who Painted the Cake: work out the order that a dream's painters came in.
+      NIGHT        the case to play, from 1 to 365
+      --scrapes N  scrapes for each night, from 1 to 5 (more if it needs them)
+      -h, --help
+    """
+
   with_game(() => {
-    expect run_command("--help") == CommandResult { stdout: "{samples.usage}\n" }
+    expect run_command("--help") == CommandResult { stdout: "{usage}\n" }
   })
 }
 
@@ -166,6 +174,11 @@ type Turn = (Text, Text)
 
 const no_reply = ""
 
+const caught_wrist = """
+  The stage manager catches your wrist. "Not that one, or you could run out of
+  scrapes with more than one order still in the running." You keep the scrape.
+  """
+
 fn transcript(opening: Str, turns: [Turn]) -> Text {
   replies = turns.map(turn => "{turn.1}").filter(reply => reply != no_reply)
   "{(["{opening}"] + replies).join("\n\n\n")}\n\n"
@@ -190,7 +203,7 @@ test "help lists the new commands, and next gives nothing away" with scenarios {
 
 test "after the toast, only next, night and quit lead anywhere" with scenarios {
   check_sitting("", night_1.opening(scrapes: 2), [
-    ("ipbo", samples.early_toast_1),
+    ("ipbo", win_1.early()),
     ("look", "Type next for night 2, or quit."),
     ("", no_reply),
     ("scrape 4", "Type next for night 2, or quit."),
@@ -205,7 +218,7 @@ test "after the toast, only next, night and quit lead anywhere" with scenarios {
 test "quitting after the toast says just good night" with scenarios {
   check_sitting("1", night_1.opening(scrapes: 2), [
     ("scrape cake", night_1.scraped(flat: 4, beneath: "? | ? | ? | moon | ?", left: 1)),
-    ("ipbo", samples.toast_1),
+    ("ipbo", win_1.proved()),
     ("quit", "Good night."),
     ("next", no_reply),
   ])
@@ -225,7 +238,7 @@ test "tonight can be opened afresh" with scenarios {
 
 test "night opens any night after a toast" with scenarios {
   check_sitting("12", night_12.opening(scrapes: 3), [
-    ("pthiwc", samples.early_toast_12),
+    ("pthiwc", win_12.early()),
     ("hint", "Type next for night 13, or quit."),
     ("Night 3", night_3.opening(scrapes: 3)),
     ("look", night_3.board(beneath: "? | ? | ? | ? | ?", left: 3)),
@@ -270,19 +283,19 @@ test "five scrapes uncover every flat, and scraping one again is free" with scen
     ),
     ("look", night_1.board(beneath: "desk | clock | blackboard | moon | examiner", left: 0)),
     ("scrape 4", "You've scraped flat 4, and found a moon."),
-    ("ipbo", samples.toast_1),
+    ("ipbo", win_1.proved()),
     ("quit", "Good night."),
   ])
 }
 
 test "a single scrape can't be wasted, and the next night has one too" with scenarios {
   check_sitting("--scrapes 1", night_1.opening(scrapes: 1), [
-    ("scrape 1", samples.caught_wrist),
+    ("scrape 1", caught_wrist),
     ("hint", "Several orders still fit. They disagree about what's beneath flat 4."),
     ("scrape 4", night_1.scraped(flat: 4, beneath: "? | ? | ? | moon | ?", left: 0)),
     ("scrape 2", "You have no scrapes left, and need none: only one order fits what you've seen."),
     ("hint", "Only one order fits now. First came Ines."),
-    ("ipbo", samples.toast_1),
+    ("ipbo", win_1.proved()),
     ("next", night_2.opening(scrapes: 1)),
     ("look", night_2.board(beneath: "? | ? | ? | ? | ?", left: 1)),
     ("quit", "The crew drink to persons unknown. Good night."),
@@ -291,13 +304,13 @@ test "a single scrape can't be wasted, and the next night has one too" with scen
 
 test "the count may follow the night, and two scrapes solve night 13" with scenarios {
   check_sitting("13 --scrapes 2", night_13.opening(scrapes: 2), [
-    ("scrape 2", samples.caught_wrist),
+    ("scrape 2", caught_wrist),
     ("scrape 5", night_13.scraped(flat: 5, beneath: "? | ? | ? | ? | drum", left: 1)),
-    ("scrape 3", samples.caught_wrist),
+    ("scrape 3", caught_wrist),
     ("hint", "Several orders still fit. They disagree about what's beneath flat 1."),
     ("scrape 1", night_13.scraped(flat: 1, beneath: "desk | ? | ? | ? | drum", left: 0)),
     ("scrape 4", "You have no scrapes left, and need none: only one order fits what you've seen."),
-    ("tgpjf", samples.toast_13),
+    ("tgpjf", win_13.proved()),
     ("next", night_14.opening(scrapes: 2)),
     ("quit", "The crew drink to persons unknown. Good night."),
   ])
@@ -317,13 +330,13 @@ test "the count lasts for the sitting, and unused scrapes aren't carried over" w
 
 test "the last night is won without the spare" with scenarios {
   check_sitting("365 --scrapes 3", night_365.opening(scrapes: 3), [
-    ("scrape 1", samples.caught_wrist),
+    ("scrape 1", caught_wrist),
     ("hint", "Several orders still fit. They disagree about what's beneath flat 3."),
     ("scrape 3", night_365.scraped(flat: 3, beneath: "? | ? | carousel | ? | ?", left: 2)),
     ("scrape 4", night_365.scraped(flat: 4, beneath: "? | ? | carousel | boat | ?", left: 1)),
     ("scrape 5", night_365.scraped(flat: 5, beneath: "? | ? | carousel | boat | boat", left: 0)),
     ("look", night_365.board(beneath: "? | ? | carousel | boat | boat", left: 0)),
-    ("fihvwku", samples.toast_365),
+    ("fihvwku", win_365.proved()),
   ])
 }
 
@@ -345,7 +358,7 @@ test "the opening and help say that a painter gives a flat one coat at most" wit
     ("help", night_16.help()),
     ("scrape 4", night_16.scraped(flat: 4, beneath: "? | ? | ? | boat | ?", left: 2)),
     ("scrape 5", night_16.scraped(flat: 5, beneath: "? | ? | ? | boat | moon", left: 1)),
-    ("iyvpb", samples.toast_16),
+    ("iyvpb", win_16.proved()),
     ("quit", "Good night."),
   ])
 }
@@ -373,7 +386,7 @@ test "a raised count is explained when the night follows a toast" with scenarios
   check_sitting("--scrapes 2 340", night_340.opening(scrapes: 2), [
     ("scrape 1", night_340.scraped(flat: 1, beneath: "drum | ? | ? | ? | ?", left: 1)),
     ("scrape 2", night_340.scraped(flat: 2, beneath: "drum | moon | ? | ? | ?", left: 0)),
-    ("idkzhpj", samples.toast_340),
+    ("idkzhpj", win_340.proved()),
     ("next", night_341.raised_opening(asked: 2, scrapes: 3)),
     ("night 13", night_13.opening(scrapes: 2)),
   ])
