@@ -1,9 +1,9 @@
 import server/scenarios { CommandResult, run_command }
 import ./nights
-import ./samples/answers { win_1, win_12, win_13, win_16, win_340, win_365 }
+import ./samples/answers { biop, ibpo, iopb, obip, win_1, win_12, win_13, win_16, win_340, win_365 }
 import ./samples/boards {
-  night_1, night_2, night_3, night_4, night_12, night_13, night_14, night_16, night_200, night_340,
-  night_341, night_365,
+  night_1, night_2, night_3, night_4, night_12, night_13, night_14, night_16, night_101, night_200,
+  night_340, night_341, night_365,
 }
 
 fn with_game(scene: fn()) { scenarios.run(main, autostart: false, scene) }
@@ -73,6 +73,7 @@ test "anything but one count of scrapes from 1 to 5 is refused" with scenarios {
     ("3 --scrapes two", "--scrapes has to be an integer"),
     ("--scrapes 2.5", "--scrapes has to be an integer"),
     ("3 --scrapes", "--scrapes needs a value after it: N"),
+    ("--scrapes 2 --scrapes 3", "--scrapes was given twice"),
     ("--scrapes 9 --scrapes 3", "--scrapes was given twice"),
   )
 
@@ -406,5 +407,156 @@ test "a number straight after a dash or a point isn't a flat, and costs nothing"
     ("scrape -2", which_flat),
     ("night -3", "Which night? Give one number from 1 to 365."),
     ("night - 3", night_3.opening(scrapes: 3)),
+  ])
+}
+
+test "a wrong order is played out, and then told why it's wrong" with scenarios {
+  check_sitting("", night_1.opening(scrapes: 2), [
+    (
+      "obip",
+      obip.followed_by("""
+        That isn't the dream the sleeper had. The real one had a carousel on flat 1, a
+        moon on flat 2 and a cake on flat 4.
+        """),
+    ),
+    (
+      "iopb",
+      iopb.followed_by("""
+        That isn't the dream the sleeper had. The real one had a carousel on flat 1
+        and a moon on flat 2.
+        """),
+    ),
+    (
+      "biop",
+      biop.followed_by("""
+        That isn't the dream the sleeper had. The real one had a carousel on flat 1
+        and a cake on flat 4.
+        """),
+    ),
+    (
+      "ibpo",
+      ibpo.followed_by("""
+        It's the right dream, and fits all you've seen so far, but so does another
+        order, and that's the one they came in. The difference is under the paint, so
+        scrape a flat.
+        """),
+    ),
+    ("scrape 4", night_1.scraped(flat: 4, beneath: "? | ? | ? | moon | ?", left: 1)),
+    (
+      "ibpo",
+      ibpo.followed_by("""
+        It's the right dream with the wrong paint underneath. You found a moon beneath
+        flat 4, and this order doesn't leave that there.
+        """),
+    ),
+  ])
+}
+
+test "a flat goes by its old or new picture, but not by one that two flats show" with scenarios {
+  check_sitting("3", night_3.opening(scrapes: 3), [
+    ("scrape band", "More than one flat shows a brass band. Give its number."),
+    ("scrape whale", "Scrape which flat? Give one number from 1 to 5."),
+    ("s paper", night_3.scraped(flat: 4, beneath: "? | ? | ? | exam paper | ?", left: 2)),
+    ("Scrape the exam paper.", "You've scraped flat 4, and found an exam paper."),
+    ("scrape clock", caught_wrist),
+    (
+      "scrape -cake",
+      night_3.scraped(flat: 1, beneath: "carousel | ? | ? | exam paper | ?", left: 1),
+    ),
+  ])
+}
+
+test "each slip in an order is explained, and punctuation is no slip" with scenarios {
+  check_sitting("", night_1.opening(scrapes: 2), [
+    ("pim pim", "Pim only came through once."),
+    (
+      "Ines Pym Bram Odile",
+      """
+        One of those names isn't a painter's. Tonight's crew are Bram, Ines, Odile and
+        Pim.
+        """,
+    ),
+    ("greta", "Greta had the night off. Tonight's crew are Bram, Ines, Odile and Pim."),
+    ("order", "Name the whole crew on one line. You left out Bram, Ines, Odile and Pim."),
+    ("who painted the cake", "That isn't a command or an order. Type help to see what is."),
+    ("Ines -> Pim, then Bram and Odile.", win_1.early()),
+    ("exit", "Good night."),
+  ])
+}
+
+test "the last night has no next, its hints stop at the whole order, and its toast ends the game"
+    with scenarios {
+  check_sitting("365", night_365.opening(scrapes: 4), [
+    ("scrape 3", night_365.scraped(flat: 3, beneath: "? | ? | carousel | ? | ?", left: 3)),
+    ("next", "This is the last night."),
+    ("scrape 4", night_365.scraped(flat: 4, beneath: "? | ? | carousel | boat | ?", left: 2)),
+    ("scrape 5", night_365.scraped(flat: 5, beneath: "? | ? | carousel | boat | boat", left: 1)),
+    ("hint", "Only one order fits now. First came Fergus."),
+    ("hint", "Only one order fits now. First came Fergus, then Ines."),
+    ("hint", "Only one order fits now. First came Fergus, then Ines, then Hattie."),
+    (
+      "hint",
+      """
+        Only one order fits now. First came Fergus, then Ines, then Hattie, then
+        Vesper.
+        """,
+    ),
+    (
+      "hint",
+      """
+        Only one order fits now. First came Fergus, then Ines, then Hattie, then
+        Vesper, then Wendell.
+        """,
+    ),
+    (
+      "hint",
+      """
+        Only one order fits now. First came Fergus, then Ines, then Hattie, then
+        Vesper, then Wendell, then Kester.
+        """,
+    ),
+    (
+      "hint",
+      """
+        Only one order fits now. First came Fergus, then Ines, then Hattie, then
+        Vesper, then Wendell, then Kester, then Ursula.
+        """,
+    ),
+    (
+      "hint",
+      """
+        Only one order fits now. First came Fergus, then Ines, then Hattie, then
+        Vesper, then Wendell, then Kester, then Ursula.
+        """,
+    ),
+    ("fihvwku", win_365.proved()),
+    ("night 1", no_reply),
+  ])
+}
+
+test "short commands work, with CR LF between lines and nothing after the last" with scenarios {
+  turns: List<Turn> = [
+    ("L", night_101.board(beneath: "? | ? | ? | ? | ?", left: 3)),
+    ("the", no_reply),
+    ("->", no_reply),
+    ("?", night_101.help()),
+    ("q", "The crew drink to persons unknown. Good night."),
+  ]
+
+  with_game(() => {
+    expect run_command("101", input: turns.map(turn => "{turn.0}").join("\r\n"))
+      == CommandResult { stdout: transcript(night_101.opening(scrapes: 3), turns) }
+  })
+}
+
+test "after the toast, a mistyped night is the only mistake that's corrected" with scenarios {
+  check_sitting("", night_1.opening(scrapes: 2), [
+    ("ipbo", win_1.early()),
+    ("scrape -1", "Type next for night 2, or quit."),
+    ("help", "Type next for night 2, or quit."),
+    ("dance", "Type next for night 2, or quit."),
+    ("night -3", "Which night? Give one number from 1 to 365."),
+    ("then", no_reply),
+    ("q", "Good night."),
   ])
 }

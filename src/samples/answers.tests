@@ -261,3 +261,89 @@ pub const win_365 = Win {
     That was the last case. Sleep well.
     """,
 }
+
+// Wrong orders on night 1, by their initials.
+pub const obip = Performance {
+  replay: """
+      Old     desk  clock  blackboard  exam paper  examiner
+      Odile   boat  moon   .           .           .
+      Bram    drum  cake   .           .           .
+      Ines    .     .      whale       boat        brass band
+      Pim     cake  .      .           moon        .
+      Result  cake  cake   whale       moon        brass band
+    """,
+  dream: """
+    The sleeper sits down at a cake.
+        Both elbows sink in as far as the jam.
+    High on the wall, a cake counts off the minutes.
+        Three slices remain.
+    The questions are chalked on a whale.
+        It dives, taking the algebra with it.
+    The sleeper turns over a moon and begins.
+        Outside, the sea goes out for good.
+    Down the aisle comes a brass band, looking for cheats.
+        It calls for silence, in B flat.
+    With 2 cakes to blow out, the sleeper wakes 2 years older.
+    """,
+}
+
+pub const iopb = Performance {
+  replay: """
+      Old     desk  clock  blackboard  exam paper  examiner
+      Ines    .     .      whale       boat        brass band
+      Odile   boat  moon   .           .           .
+      Pim     moon  .      .           moon        .
+      Bram    cake  cake   .           cake        .
+      Result  cake  cake   whale       cake        brass band
+    """,
+  dream: """
+    The sleeper sits down at a cake.
+        Both elbows sink in as far as the jam.
+    High on the wall, a cake counts off the minutes.
+        Three slices remain.
+    The questions are chalked on a whale.
+        It dives, taking the algebra with it.
+    The sleeper turns over a cake and begins.
+        At last, a subject with some layers to it.
+    Down the aisle comes a brass band, looking for cheats.
+        It calls for silence, in B flat.
+    With 3 cakes to blow out, the sleeper wakes 3 years older.
+    """,
+}
+
+pub const biop = Performance {
+  replay: """
+      Old     desk  clock  blackboard  exam paper  examiner
+      Bram    .     .      .           .           .
+      Ines    .     .      whale       boat        brass band
+      Odile   boat  moon   .           .           .
+      Pim     moon  .      .           moon        .
+      Result  moon  moon   whale       moon        brass band
+    """,
+  dream: """
+    The sleeper sits down at a moon.
+        The pencils keep drifting off.
+    High on the wall, a moon counts off the minutes.
+        There are two weeks to go.
+    The questions are chalked on a whale.
+        It dives, taking the algebra with it.
+    The sleeper turns over a moon and begins.
+        Outside, the sea goes out for good.
+    Down the aisle comes a brass band, looking for cheats.
+        It calls for silence, in B flat.
+    There is no cake. The sleeper wakes with a feeling that someone forgot.
+    """,
+}
+
+// This one makes the right dream.
+pub const ibpo = Performance {
+  replay: """
+      Old     desk      clock  blackboard  exam paper  examiner
+      Ines    .         .      whale       boat        brass band
+      Bram    .         .      .           drum        .
+      Pim     carousel  .      .           cake        .
+      Odile   .         moon   .           .           .
+      Result  carousel  moon   whale       cake        brass band
+    """,
+  dream: win_1.performance.dream,
+}

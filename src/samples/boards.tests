@@ -248,6 +248,26 @@ pub const night_16 = SampleNight {
   new_scenery: "carousel | brass band | whale | goose | cake",
 }
 
+pub const night_101 = SampleNight {
+  number: 101,
+  names: "Fergus Jasper Pim Wendell Yusuf Zinnia",
+  roll_call: """
+    On shift tonight: Fergus, who brought his own pillow; Jasper, who paints in
+    mittens; Pim, who only likes round things; Wendell, who has a history with
+    geese; Yusuf, who usually does ceilings; Zinnia, who yawns in three languages.
+    """,
+  habits: """
+    Habits (who turns what into what)
+      Fergus   blackboard > carousel  exam paper > boat      goose > brass band
+      Jasper   clock > goose          carousel > goose
+      Pim      desk > carousel        boat > moon            drum > cake
+      Wendell  clock > drum           boat > carousel        goose > cake
+      Yusuf    goose > drum           carousel > brass band
+      Zinnia   desk > brass band      examiner > goose
+    """,
+  new_scenery: "brass band | brass band | brass band | carousel | cake",
+}
+
 pub const night_200 = SampleNight {
   number: 200,
   names: "Fergus Greta Ines Pim Wendell Yusuf",
