@@ -2,6 +2,7 @@ import ./company
 import ./crew { regulars }
 import ./nights
 import ./orders { all_orders }
+import ./typing { spelled_out }
 
 fn parsed(line: Str) -> Command? {
   parse(line, Evidence {
@@ -46,7 +47,7 @@ table Mark | symbol: Str {
   point    | "."
 }
 
-fn typed(marks: [Mark]) -> Text { marks.map(mark => "{mark.symbol}").join("") }
+fn punctuation(marks: [Mark]) -> Text { marks.map(mark => "{mark.symbol}").join("") }
 
 test "only the mark that's directly before a number can stop it being a night or a flat" (
   before: List<Mark>,
@@ -55,9 +56,9 @@ test "only the mark that's directly before a number can stop it being a night or
   night: NightNumber,
 ) {
   last = each(Mark.all)
-  gap = "{each("", " flat", "-the")}{typed(before)}{last.symbol}"
-  scrape_line = "{each("scrape", "S")}{gap}{flat.number()}{typed(after)}"
-  night_line = "night{gap}{night}{typed(after)}"
+  gap = "{each("", " flat", "-the")}{punctuation(before)}{last.symbol}"
+  scrape_line = "{each("scrape", "S")}{gap}{flat.number()}{punctuation(after)}"
+  night_line = "night{gap}{night}{punctuation(after)}"
   if last is :dash | :point {
     expect parsed(scrape_line) fails :unknown_flat
     expect parsed(night_line) fails :unknown_night
@@ -67,7 +68,7 @@ test "only the mark that's directly before a number can stop it being a night or
   }
 
   // Before a picture, any mark is only punctuation.
-  expect parsed("scrape{gap}{flat.old_picture.noun}{typed(after)}") == :scrape(flat)
+  expect parsed("scrape{gap}{flat.old_picture.noun}{punctuation(after)}") == :scrape(flat)
 }
 
 test "an order is names or initials" {
@@ -123,10 +124,10 @@ expect parsed("hi") fails :left_out([:cosmo, :pim])
 
 test "an answer is accepted just when it has the whole crew" {
   names: List<Painter> = regulars([:cosmo, :hattie, :ines, :pim, :odile])
-  typed: Order = [each(names), each(names), each(names), each(names)]
-  line = typed.map(painter => painter.title()).join(" ")
-  if names[..4].all(painter => typed.has(painter)) {
-    expect parsed(line) == :answer(typed)
+  order: Order = [each(names), each(names), each(names), each(names)]
+  line = spelled_out(order)
+  if names[..4].all(painter => order.has(painter)) {
+    expect parsed(line) == :answer(order)
   } else {
     expect parsed(line) fails :not_on_shift(_) | :named_twice(_)
   }

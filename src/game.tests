@@ -1,14 +1,9 @@
-import ./crew { Painter }
 import ./orders { all_orders }
+import ./reader { unwrapped }
+import ./typing { check_width, reply_to, spelled_out }
 
 // The reply, with its line breaks and indents turned into single spaces.
-fn Game.say(edit self, line: Str) -> Text {
-  reply = @respond(line) else panic("there was no reply")
-  expect reply.lines().all(row => row.size <= 78)
-  reply.words().list().join(" ")
-}
-
-fn typed(order: [Painter]) -> Text { order.map(painter => painter.title()).join(" ") }
+fn Game.say(edit self, line: Str) -> Text { unwrapped(reply_to(edit self, line)) }
 
 // slow/every_order.py does this for the whole year.
 test "every order is played out, and only the true one wins" {
@@ -17,9 +12,8 @@ test "every order is played out, and only the true one wins" {
   start = Game.new(number)
   for order in all_orders(start.mystery.evidence.crew) {
     var game = copy start
-    reply = game.respond(typed(order)) else panic("there was no reply")
+    reply = reply_to(edit game, spelled_out(order))
     expect reply.contains(charts.replay(order)) and reply.contains(dream.tell(order).join("\n"))
-    expect reply.lines().all(row => row.size <= 78)
     expect game.is_toasted == (order == nights.all[number - 1].order)
     expect reply.contains("who painted the cake!") == game.is_toasted
   }
@@ -29,7 +23,7 @@ test "the toast goes to whoever painted the cake" {
   bakers = "Bram Pim Hattie Pim Wendell Bram Bram Wendell Hattie Pim Hattie Wendell".words().list()
   number = each(1..=12)
   var game = Game.new(number)
-  reply = game.say(typed(nights.all[number - 1].order))
+  reply = game.say(spelled_out(nights.all[number - 1].order))
   expect reply.contains("To {bakers[number - 1]}, who painted the cake!")
   expect reply.ends_with("Type next for night {number + 1}, or quit.")
 }
@@ -37,8 +31,8 @@ test "the toast goes to whoever painted the cake" {
 test "the opening fits the screen, and doesn't give the order away" {
   number = each(1..=nights.all.size)
   opening = Game.new(number).opening()
-  expect opening.lines().all(row => row.size <= 78)
-  expect not opening.contains(typed(nights.all[number - 1].order))
+  check_width(opening)
+  expect not opening.contains(spelled_out(nights.all[number - 1].order))
 }
 
 test "a wrong answer is told what's wrong with it" {
@@ -88,7 +82,7 @@ test "a sentence isn't taken for painters' initials" {
 
 test "any line gets a reply that fits the screen, or none" (number: NightNumber, line: Text) {
   var game = Game.new(number)
-  if game.respond(line) is some(reply) { expect reply.lines().all(row => row.size <= 78) }
+  if game.respond(line) is some(reply) { check_width(reply) }
 }
 
 test "hints point to a flat, and then give the order away a turn at a time" {
@@ -148,8 +142,8 @@ fn Game.line_for(self, move: Move) -> Text {
     :scrape_paper => "scrape 4"
     :scrape_examiner => "scrape 5"
     :hint => "hint"
-    :guess => typed(@mystery.evidence.crew)
-    :win => typed(nights.all[@number - 1].order)
+    :guess => spelled_out(@mystery.evidence.crew)
+    :win => spelled_out(nights.all[@number - 1].order)
     :next => "next"
     :nonsense => "night owl"
   }

@@ -5,6 +5,7 @@ import ./samples/boards {
   night_1, night_2, night_3, night_4, night_12, night_13, night_14, night_16, night_101, night_200,
   night_340, night_341, night_365,
 }
+import ./typing { check_width, spelled_out }
 
 fn with_game(scene: fn()) { scenarios.run(main, autostart: false, scene) }
 
@@ -34,7 +35,7 @@ test "doing as each ending says leads through every night in turn, and stops" wi
   with_game(() => {
     var inputs = List<Text>(), outputs = List<Text>()
     for at, night in nights.all {
-      input = "hint\nscrape 1\n{night.order.map(painter => painter.title()).join(" ")}\n"
+      input = "hint\nscrape 1\n{spelled_out(night.order)}\n"
       played = run_command("{at + 1}", input: input)
       expect played.stderr == "" and played.stdout.contains("Night {at + 1} of")
       inputs.push(input)
@@ -107,7 +108,8 @@ test "whatever the arguments, every line that's printed fits the screen" with sc
   arguments = "{each_argument()} {each_argument()}"
   with_game(() => {
     shown = run_command(arguments)
-    for line in shown.stdout.lines() + shown.stderr.lines() { expect line.size <= 78 }
+    check_width(shown.stdout)
+    check_width(shown.stderr)
   })
 }
 

@@ -5,6 +5,7 @@ import ./nights
 import ./reader {
   Board, Habit, Outcome, flats, labeled, laid_out, paragraphs, unwrapped, with_article,
 }
+import ./typing { reply_to }
 
 // A game in progress, beside what its player should have seen.
 data Sitting {
@@ -22,13 +23,6 @@ fn sit_down(number: Int, chosen_scrapes: Int? = none) -> Sitting {
   truth = board.outcome(nights.all[number - 1].order.map(painter => "{painter.title()}"))
   fitting = board.every_outcome().filter(outcome => outcome.scenery == board.new_scenery)
   Sitting { number, game, board, truth, fitting }
-}
-
-// Returns the paragraphs of the reply.
-fn say(edit game: Game, line: Str) -> List<Text> {
-  reply = game.respond(line) else panic("there was no reply")
-  expect reply.lines().all(row => row.size <= 78)
-  paragraphs(reply)
 }
 
 const scenes: List<Text> = [
@@ -80,7 +74,7 @@ fn Sitting.objection(self, guess: Outcome) -> Text {
 
 fn Sitting.check_answer(self, guess: Outcome) {
   var game = copy @game
-  reply = say(edit game, guess.order.join(" "))
+  reply = paragraphs(reply_to(edit game, guess.order.join(" ")))
   replay = [labeled("Old", @board.old_scenery)] + guess.turns + [labeled("Result", guess.scenery)]
   expect reply[0] == "The crew shut their eyes and go through it again."
   expect reply[1] == laid_out(replay)
@@ -131,7 +125,8 @@ fn Sitting.scrapes_line(self) -> Text {
 fn Sitting.check_look(self) {
   var game = copy @game
   habits = paragraphs(game.opening())[4]
-  expect say(edit game, "look") == [habits, "Scenery\n{@scenery_table()}", @scrapes_line()]
+  expect paragraphs(reply_to(edit game, "look"))
+    == [habits, "Scenery\n{@scenery_table()}", @scrapes_line()]
 }
 
 // Whether a scrape is allowed depends on what fits, and not on the truth, so it gives nothing away.
@@ -146,18 +141,18 @@ fn Sitting.check_hints(self) {
       @may_scrape(flat) and @fitting.any(other => other.beneath[flat] != @fitting[0].beneath[flat])
     })
 
-    hint = say(edit game, "hint")
+    hint = reply_to(edit game, "hint")
     expect useful.any(flat => {
-      hint == ["Several orders still fit. They disagree about what's beneath flat {flat + 1}."]
+      hint == "Several orders still fit. They disagree about what's beneath flat {flat + 1}."
     })
 
-    expect say(edit game, "hint") == hint
+    expect reply_to(edit game, "hint") == hint
     return
   }
 
   for turns in 1..=@truth.order.size + 1 {
     known = @truth.order.first_items(turns).join(", then ")
-    expect say(edit game, "hint").map(hint => unwrapped(hint))
+    expect paragraphs(reply_to(edit game, "hint")).map(hint => unwrapped(hint))
       == ["Only one order fits now. First came {known}."]
   }
 }
@@ -165,7 +160,7 @@ fn Sitting.check_hints(self) {
 // Returns the sitting after the scrape, or none if it was refused.
 fn Sitting.check_scrape(self, flat: Int) -> Sitting? {
   var next = copy self
-  reply = say(edit next.game, "scrape {flat + 1}")
+  reply = paragraphs(reply_to(edit next.game, "scrape {flat + 1}"))
   found = with_article(@truth.beneath[flat])
   if @may_scrape(flat) {
     next.scraped.push(flat)
@@ -228,7 +223,7 @@ test "the opening shows the painters who came, all of their habits, and the scen
 test "every opening, and help, gives the rules that the reader plays by" {
   var game = Game.new(each(1..=nights.all.size))
   expect unwrapped(paragraphs(game.opening())[3]) == unwrapped(reader.rules)
-  expect unwrapped(say(edit game, "help")[0]) == unwrapped(reader.rules)
+  expect unwrapped(paragraphs(reply_to(edit game, "help"))[0]) == unwrapped(reader.rules)
 }
 
 test "after any scrapes, every hint, scrape and answer gets the reply that the reader expects" {
