@@ -1,5 +1,5 @@
 import ./orders { all_orders }
-import ./reader { unwrapped }
+import ./reader { read_opening, unwrapped }
 import ./typing { check_width, reply_to, spelled_out }
 
 // The reply, with its line breaks and indents turned into single spaces.
@@ -128,9 +128,9 @@ expect found(Scrape { flat: :desk, beneath: none }) == "bare canvas"
 
 test "help repeats the rules and the instructions, whose example is read as an order" {
   var game = Game.new(each(1..=nights.all.size))
-  opening = game.opening().split_text("\n\n").map(paragraph => "{paragraph}")
-  expect game.respond("help") == "{opening[3]}\n\n{opening[7]}"
-  expect game.say(opening[7].lines()[2]).starts_with("The crew shut their eyes")
+  opening = read_opening(game.opening())
+  expect game.respond("help") == "{opening.rules}\n\n{opening.instructions}"
+  expect game.say(opening.example_order()).starts_with("The crew shut their eyes")
   expect not game.is_toasted and not game.is_over
 }
 

@@ -25,6 +25,24 @@ pub data Outcome {
 
 pub fn paragraphs(text: Str) -> List<Text> { text.split_text("\n\n").map(part => "{part}") }
 
+// The paragraphs of a night's opening that tests look at.
+pub data Opening { roll_call: Text, rules: Text, habits: Text, instructions: Text }
+
+pub fn read_opening(page: Str) -> Opening {
+  // The notice of a raised count is the only paragraph that comes and goes.
+  parts = paragraphs(page).filter(part => not part.starts_with("You asked for"))
+  [_title, _premise, roll_call, given_rules, habits, _scenery, _count, instructions] =
+    parts else panic("an opening needs eight paragraphs")
+  Opening { roll_call, rules: given_rules, habits, instructions }
+}
+
+// The instructions show how to name an order, on the line above the one that says so.
+pub fn Opening.example_order(self) -> Str {
+  lines = @instructions.lines()
+  at = lines.find_where(line => line.contains("to name an order")) else panic("there's no example")
+  lines[at - 1]
+}
+
 pub fn unwrapped(text: Str) -> Text { text.words().list().join(" ") }
 
 pub fn with_article(noun: Str) -> Text {

@@ -3,7 +3,8 @@ import ./crew { Picture, habit }
 import ./game { Game }
 import ./nights
 import ./reader {
-  Board, Habit, Outcome, flats, labeled, laid_out, paragraphs, unwrapped, with_article,
+  Board, Habit, Outcome, flats, labeled, laid_out, paragraphs, read_opening, unwrapped,
+  with_article,
 }
 import ./typing { reply_to }
 
@@ -124,7 +125,7 @@ fn Sitting.scrapes_line(self) -> Text {
 
 fn Sitting.check_look(self) {
   var game = copy @game
-  habits = paragraphs(game.opening())[4]
+  habits = read_opening(game.opening()).habits
   expect paragraphs(reply_to(edit game, "look"))
     == [habits, "Scenery\n{@scenery_table()}", @scrapes_line()]
 }
@@ -216,13 +217,14 @@ test "the opening shows the painters who came, all of their habits, and the scen
 
   expect board.habits == habits
 
-  roll_call = unwrapped(paragraphs(sitting.game.opening())[2]).trim_prefix("On shift tonight: ")
+  opening = read_opening(sitting.game.opening())
+  roll_call = unwrapped(opening.roll_call).trim_prefix("On shift tonight: ")
   expect roll_call.split_text("; ").map(entry => "{entry.cut(',').0}") == board.crew
 }
 
 test "every opening, and help, gives the rules that the reader plays by" {
   var game = Game.new(each(1..=nights.all.size))
-  expect unwrapped(paragraphs(game.opening())[3]) == unwrapped(reader.rules)
+  expect unwrapped(read_opening(game.opening()).rules) == unwrapped(reader.rules)
   expect unwrapped(paragraphs(reply_to(edit game, "help"))[0]) == unwrapped(reader.rules)
 }
 
