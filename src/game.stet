@@ -1,17 +1,15 @@
 // One sitting of the game. It takes the player's lines, and returns what to print.
-import unicode/wrapping
 import ./charts
 import ./commands { Command, Mistake }
 import ./crew { Person, people }
 import ./dream
+import ./layout { listed, page, prose }
 import ./mystery { Mystery, Refusal, Scrape }
 import ./nights { NightNumber }
 import ./orders { Order, has_no_repeats, is_order_of }
 import ./roster { ScrapeCount }
 import ./stage { Flat, cake_painter, made_a_cake, paint, picture_after }
 import ./story
-
-const columns = 78.0
 
 pub type Game {
   number: NightNumber,
@@ -348,17 +346,3 @@ fn Game.correction(self, mistake: Mistake) -> Text {
 }
 
 fn names(painters: [Person]) -> Text { listed(painters.map(person => "{person.title}")) }
-
-fn listed(items: [Text]) -> Text {
-  claim every item in items { result.contains(item) }
-
-  if items.size < 2 { return items.join("") }
-  "{items[..items.size - 1].join(", ")} and {items[items.size - 1]}"
-}
-
-// Wraps a paragraph to fit the screen.
-pub fn prose(text: Str) -> Text {
-  wrapping.at_spaces(text.replace("\n", " "), columns, word => F64(word.size)).join("\n")
-}
-
-fn page(paragraphs: [Text]) -> Text { paragraphs.join("\n\n") }

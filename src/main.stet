@@ -1,6 +1,7 @@
 import cli
 import io
-import ./game { Game, prose }
+import ./game { Game }
+import ./layout { prose }
 import ./nights { NightNumber }
 import ./roster { ScrapeCount }
 

@@ -2,6 +2,7 @@
 import /src/charts
 import /src/crew { Painter, Picture }
 import /src/deduction { can_settle, narrow }
+import /src/layout
 import /src/orders { Order, all_orders }
 import /src/stage { Flat, cake_painter, paint, scenery }
 
@@ -35,7 +36,7 @@ fn surface_faults(order: Order) -> Int {
     made.has(:brass_band),
     made.count(picture => picture == :cake) == 1,
     not order.map(painter => Int(painter.person)).is_sorted(),
-    charts.habits(order).lines().all(line => line.size <= 78),
+    charts.habits(order).lines().all(line => line.size <= layout.columns),
   ]
 
   checks.count(holds => not holds) + Flat.all.count(flat => paint(flat, order).beneath is none)
