@@ -14,6 +14,7 @@ import ./story
 pub type Game {
   number: NightNumber,
   chosen_scrapes: ScrapeCount?,  // This lasts for the sitting.
+  starting_scrapes: Size,        // Tonight's count, before any were spent.
   mystery: Mystery,
   turns_hinted: Size = 0,
   pub readonly is_toasted: Bool = false,
@@ -23,8 +24,8 @@ pub type Game {
   claim @turns_hinted <= @mystery.truth().size
 
   // Each of tonight's scrapes is either spent or left. None is lost, and none is carried over.
-  claim @mystery.scrapes_left + @mystery.evidence.scrapes.size
-    == nights.all[@number - 1].starting_scrapes(@chosen_scrapes)
+  claim @starting_scrapes == nights.all[@number - 1].starting_scrapes(@chosen_scrapes)
+  claim @mystery.scrapes_left + @mystery.evidence.scrapes.size == @starting_scrapes
 
   // No single scrape settles any night after the twelfth.
   claim if @number > 12 and @mystery.evidence.scrapes.size <= 1 { not @mystery.is_settled() }
@@ -36,20 +37,20 @@ pub fn Game.new(number: NightNumber, chosen_scrapes: ScrapeCount? = none) -> Gam
   claim result.chosen_scrapes == chosen_scrapes
 
   // A night gives the count that was chosen, unless that's less than the usual without its spare.
-  spec usual = nights.all[number - 1].scrapes
+  spec usual = nights.all[number - 1].usual_scrapes
   claim result.mystery.scrapes_left == match chosen_scrapes {
     none => usual
     some(count) => if count >= usual - 1 { count } else { usual - 1 }
   }
 
   night = nights.all[number - 1]
-  scrapes = night.starting_scrapes(chosen_scrapes)
-  mystery = Mystery.open(night.order, scrapes) catch e { panic("a night is unfair: {e}") }
+  starting_scrapes = night.starting_scrapes(chosen_scrapes)
+  mystery = Mystery.open(night.order, starting_scrapes) catch e { panic("a night is unfair: {e}") }
   if number > nights.first_twelve.size and not mystery.outlasts_any_scrape() {
     panic("one scrape would settle night {number}")
   }
 
-  Game { number, chosen_scrapes, mystery }
+  Game { number, chosen_scrapes, starting_scrapes, mystery }
 }
 
 pub fn Game.opening(self) -> Text {
@@ -71,9 +72,8 @@ pub fn Game.opening(self) -> Text {
     @board(),
   ]
 
-  count = nights.all[@number - 1].starting_scrapes(@chosen_scrapes)
-  if @chosen_scrapes is some(chosen) and chosen < count {
-    paragraphs.push("You asked for {chosen}, but this night may need {count}.")
+  if @chosen_scrapes is some(chosen) and chosen < @starting_scrapes {
+    paragraphs.push("You asked for {chosen}, but this night may need {@starting_scrapes}.")
   }
 
   paragraphs.push(@instructions())

@@ -12,16 +12,16 @@ const composed: Str = embed "nights.txt"
 
 // These have no guests, and go from easiest to hardest.
 pub const first_twelve: List<Night> = [
-  Night { order: regulars([:ines, :pim, :bram, :odile]), scrapes: 2 },
-  Night { order: regulars([:hattie, :pim, :cosmo, :ines]), scrapes: 2 },
-  Night { order: regulars([:pim, :ines, :hattie, :cosmo]), scrapes: 3 },
-  Night { order: regulars([:cosmo, :odile, :bram, :pim, :ines]), scrapes: 2 },
-  Night { order: regulars([:cosmo, :ines, :tansy, :hattie, :wendell]), scrapes: 2 },
-  Night { order: regulars([:pim, :wendell, :ines, :cosmo, :bram]), scrapes: 2 },
-  Night { order: regulars([:ines, :wendell, :tansy, :pim, :bram]), scrapes: 2 },
-  Night { order: regulars([:ines, :pim, :tansy, :hattie, :wendell]), scrapes: 2 },
-  Night { order: regulars([:pim, :hattie, :ines, :wendell, :cosmo]), scrapes: 3 },
-  Night { order: regulars([:ines, :bram, :odile, :wendell, :pim]), scrapes: 3 },
-  Night { order: regulars([:pim, :ines, :hattie, :tansy, :bram, :cosmo]), scrapes: 3 },
-  Night { order: regulars([:pim, :tansy, :hattie, :ines, :wendell, :cosmo]), scrapes: 3 },
+  Night { order: regulars([:ines, :pim, :bram, :odile]), usual_scrapes: 2 },
+  Night { order: regulars([:hattie, :pim, :cosmo, :ines]), usual_scrapes: 2 },
+  Night { order: regulars([:pim, :ines, :hattie, :cosmo]), usual_scrapes: 3 },
+  Night { order: regulars([:cosmo, :odile, :bram, :pim, :ines]), usual_scrapes: 2 },
+  Night { order: regulars([:cosmo, :ines, :tansy, :hattie, :wendell]), usual_scrapes: 2 },
+  Night { order: regulars([:pim, :wendell, :ines, :cosmo, :bram]), usual_scrapes: 2 },
+  Night { order: regulars([:ines, :wendell, :tansy, :pim, :bram]), usual_scrapes: 2 },
+  Night { order: regulars([:ines, :pim, :tansy, :hattie, :wendell]), usual_scrapes: 2 },
+  Night { order: regulars([:pim, :hattie, :ines, :wendell, :cosmo]), usual_scrapes: 3 },
+  Night { order: regulars([:ines, :bram, :odile, :wendell, :pim]), usual_scrapes: 3 },
+  Night { order: regulars([:pim, :ines, :hattie, :tansy, :bram, :cosmo]), usual_scrapes: 3 },
+  Night { order: regulars([:pim, :tansy, :hattie, :ines, :wendell, :cosmo]), usual_scrapes: 3 },
 ]

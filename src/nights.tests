@@ -59,13 +59,13 @@ fn explore(mystery: Mystery, answer: Order, lookalikes: [Order]) {
 
 test "whichever flats are scraped, exactly one order fits in the end" {
   night = all[each(0..all.size)]
-  mystery = Mystery.open(night.order, night.scrapes)
+  mystery = Mystery.open(night.order, night.usual_scrapes)
   explore(mystery, night.order, fitting_orders(mystery.evidence))
 }
 
 test "every night has a carousel, a band and one cake that several could have painted" {
   night = all[each(0..all.size)]
-  evidence = Mystery.open(night.order, night.scrapes).evidence
+  evidence = Mystery.open(night.order, night.usual_scrapes).evidence
   expect evidence.scenery.has(:carousel) and evidence.scenery.has(:brass_band)
   expect Flat.all.all(flat => not evidence.scenery.has(flat.old_picture))
 
@@ -76,15 +76,15 @@ test "every night has a carousel, a band and one cake that several could have pa
 
 test "the crew is listed alphabetically, which is never the answer" {
   night = all[each(0..all.size)]
-  crew = Mystery.open(night.order, night.scrapes).evidence.crew
+  crew = Mystery.open(night.order, night.usual_scrapes).evidence.crew
   expect crew == night.order.sorted_by(painter => painter.title())
   expect crew != night.order
 }
 
 test "every night has exactly one scrape to spare" {
   night = all[each(0..all.size)]
-  _ = Mystery.open(night.order, night.scrapes - 1)
-  expect Mystery.open(night.order, night.scrapes - 2) fails :too_few_scrapes
+  _ = Mystery.open(night.order, night.usual_scrapes - 1)
+  expect Mystery.open(night.order, night.usual_scrapes - 2) fails :too_few_scrapes
 }
 
 test "no two nights look alike" {
@@ -116,12 +116,12 @@ test "the crews grow through the year, and always have two of the eight" {
 // With the one to spare, that's just what a perfect player might need.
 test "a later night allows three scrapes, or four from night 341" {
   number = each(13..=365)
-  expect all[number - 1].scrapes == if number < 341 { 3 } else { 4 }
+  expect all[number - 1].usual_scrapes == if number < 341 { 3 } else { 4 }
 }
 
 test "at least four orders fit a later night, and no single scrape settles it" {
   night = all[each(12..all.size)]
-  start = Mystery.open(night.order, night.scrapes)
+  start = Mystery.open(night.order, night.usual_scrapes)
   lookalikes = fitting_orders(start.evidence)
   expect lookalikes.size >= 4
   for flat in Flat.all {

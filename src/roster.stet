@@ -2,24 +2,31 @@
 //
 //     3 ines greta:desk>goose,goose>cake pim
 //
-// That's the scrapes allowed, and then the true order, with each guest's habits.
+// That's the usual count of scrapes, and then the true order, with each guest's habits.
 import ./crew { GuestHabits, Habit, Painter, Person, Picture, habit }
 import ./orders { Order }
 
-// `scrapes` is the usual count, which is one more than a perfect player might need.
-pub data Night { order: Order, scrapes: Size }
+pub data Night { order: Order, usual_scrapes: Size }
+
+// A night's usual count is this many more than a perfect player might need.
+const spare_scrapes = 1
+
+pub fn Night.with_spare(take order: Order, needed_scrapes: Size) -> Night {
+  Night { order, usual_scrapes: needed_scrapes + spare_scrapes }
+}
+
+fn Night.needed_scrapes(self) -> Int { @usual_scrapes - spare_scrapes }
 
 pub type ScrapeCount = Int where 1 <= it <= 5, "must be from 1 to 5"
 
 // A player may choose the count, but never gets so few that they could be left to guess.
 pub fn Night.starting_scrapes(self, chosen: ScrapeCount?) -> Size {
-  count = chosen else return @scrapes
-  needed = @scrapes - 1
-  max(count, needed)
+  count = chosen else return @usual_scrapes
+  max(count, @needed_scrapes())
 }
 
 pub fn Night.line(self) -> Text {
-  "{@scrapes} {@order.map(painter => painter_word(painter)).join(" ")}"
+  "{@usual_scrapes} {@order.map(painter => painter_word(painter)).join(" ")}"
 }
 
 fn painter_word(painter: Painter) -> Text {
@@ -31,8 +38,8 @@ fn painter_word(painter: Painter) -> Text {
 // Lines are only read while the game is built, so a bad one stops the build.
 pub fn read_night(line: Str) -> Night {
   words = line.words().list()
-  scrapes = words[0].to_int() else panic("{line} doesn't start with a count of scrapes")
-  Night { order: words[1..].map(word => read_painter(word)), scrapes }
+  usual_scrapes = words[0].to_int() else panic("{line} doesn't start with a count of scrapes")
+  Night { order: words[1..].map(word => read_painter(word)), usual_scrapes }
 }
 
 fn read_painter(word: Str) -> Painter {

@@ -205,7 +205,7 @@ test "the opening shows the painters who came, all of their habits, and the scen
   expect board.crew == sitting.truth.order.sorted()
   expect board.old_scenery == ["desk", "clock", "blackboard", "exam paper", "examiner"]
   expect board.new_scenery == sitting.truth.scenery
-  expect board.scrapes == night.scrapes
+  expect board.scrapes == night.usual_scrapes
 
   var habits = List<Habit>()
   for painter in night.order.sorted_by(painter => painter.title()) {

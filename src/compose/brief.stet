@@ -23,9 +23,9 @@ pub fn scrapes_needed(number: NewNight) -> Size {
 const hopeless = 1000
 
 // Returns 0 if the order makes a good night. Otherwise a lower score is nearer to one.
-pub fn score(order: Order, scrapes: Size) -> Int {
+pub fn score(order: Order, needed_scrapes: Size) -> Int {
   faults = surface_faults(order)
-  if faults > 0 { hopeless + faults } else { puzzle_faults(order, scrapes) }
+  if faults > 0 { hopeless + faults } else { puzzle_faults(order, needed_scrapes) }
 }
 
 // The faults that can be seen without trying any other order.
@@ -42,7 +42,7 @@ fn surface_faults(order: Order) -> Int {
   checks.count(holds => not holds) + Flat.all.count(flat => paint(flat, order).beneath is none)
 }
 
-fn puzzle_faults(order: Order, scrapes: Size) -> Int {
+fn puzzle_faults(order: Order, needed_scrapes: Size) -> Int {
   made = scenery(order)
   fitting = all_orders(order).filter(other => {
     Flat.all.all(flat => paint(flat, other).top == made[Int(flat)])
@@ -54,7 +54,9 @@ fn puzzle_faults(order: Order, scrapes: Size) -> Int {
   checks = [
     fitting.size >= 4,
     fitting.any(other => cake_painter(other) != cake_painter(order)),
-    twins == 0 and can_settle(fitting, scrapes) and not can_settle(fitting, scrapes - 1),
+    twins == 0
+      and can_settle(fitting, needed_scrapes)
+      and not can_settle(fitting, needed_scrapes - 1),
   ]
 
   checks.count(holds => not holds) + giveaways + (4 * twins).isqrt()

@@ -15,7 +15,7 @@ pub fn compose(number: NewNight) -> Night {
     var order = random_crew(edit rng, brief.crew_size(number))
     var score = brief.score(order, needed)
     for _ in 0..changes_before_starting_again {
-      if score == 0 { return Night { order, scrapes: needed + 1 } }
+      if score == 0 { return Night.with_spare(order, needed) }
       next = changed(edit rng, order)
       next_score = brief.score(next, needed)
 
