@@ -1,14 +1,12 @@
-// One sitting of the game. It takes the player's lines, and returns what to print.
-import ./charts
-import ./commands { Command, Mistake }
-import ./crew { Person, people }
-import ./dream
-import ./layout { listed, page, prose }
-import ./mystery { Mystery, Refusal, Scrape }
+// One sitting of the game: its state, and what each line does to it. The wording is in
+// replies.stet.
+import ./commands { Command }
+import ./mystery { Mystery, Scrape }
 import ./nights { NightNumber }
-import ./orders { Order, has_no_repeats, is_order_of }
+import ./orders { Order, is_order_of }
+import ./replies { Hint, RaisedCount }
 import ./roster { ScrapeCount }
-import ./stage { Flat, cake_painter, made_a_cake, paint, picture_after }
+import ./stage { Flat, made_a_cake, paint }
 import ./story
 
 pub type Game {
@@ -56,28 +54,21 @@ pub fn Game.new(number: NightNumber, chosen_scrapes: ScrapeCount? = none) -> Gam
 pub fn Game.opening(self) -> Text {
   // A player who didn't get the count that they chose is told both numbers, straight after the
   // board. For anyone else, nothing comes between the board and the instructions.
+  spec crew = @mystery.evidence.crew
   spec given = @mystery.scrapes_left + @mystery.evidence.scrapes.size
   claim if @chosen_scrapes is some(asked) and asked != given {
     notice = "You asked for {asked}, but this night may need {given}."
-    result.ends_with("{@board()}\n\n{notice}\n\n{@instructions()}")
+    result.ends_with("{replies.board(@mystery)}\n\n{notice}\n\n{replies.instructions(crew)}")
   } else {
-    result.ends_with("{@board()}\n\n{@instructions()}")
+    result.ends_with("{replies.board(@mystery)}\n\n{replies.instructions(crew)}")
   }
 
-  var paragraphs: List<Text> = [
-    "WHO PAINTED THE CAKE\nNight {@number} of {nights.all.size}",
-    prose(story.premise),
-    prose(story.roll_call(@mystery.evidence.crew)),
-    prose(story.rules),
-    @board(),
-  ]
+  replies.opening(@number, @mystery, @raised_count())
+}
 
-  if @chosen_scrapes is some(chosen) and chosen < @starting_scrapes {
-    paragraphs.push("You asked for {chosen}, but this night may need {@starting_scrapes}.")
-  }
-
-  paragraphs.push(@instructions())
-  page(paragraphs)
+fn Game.raised_count(self) -> RaisedCount? {
+  asked = try @chosen_scrapes
+  if asked < @starting_scrapes { RaisedCount { asked, given: @starting_scrapes } } else { none }
 }
 
 // Returns none for a blank line.
@@ -100,23 +91,27 @@ pub fn Game.respond(edit self, line: Str) -> Text? {
   claim before story.toast(painter) { made_a_cake(painter, (old @mystery).truth()) }
 
   command = commands.parse(line, @mystery.evidence) catch e {
-    return if @is_toasted and e is not :unknown_night { @way_on() } else { prose(@correction(e)) }
+    return if @is_toasted and e is not :unknown_night {
+      replies.way_on(@number)
+    } else {
+      replies.correction(e, @mystery.evidence.crew)
+    }
   }
 
   match try command {
     :night(number) => @open(number)
-    :next if @is_last_night() => "This is the last night."
+    :next if nights.is_last(@number) => replies.no_next_night
     :next => @open(@number + 1)
     :quit => {
       @is_over = true
-      if @is_toasted { "Good night." } else { "The crew drink to persons unknown. Good night." }
+      replies.farewell(@is_toasted)
     }
-    _ if @is_toasted => @way_on()
+    _ if @is_toasted => replies.way_on(@number)
     :scrape(flat) => @scrape(flat)
     :answer(order) => @answer(order)
-    :look => @board()
-    :hint => prose(@hint())
-    :help => page([prose(story.rules), @instructions()])
+    :look => replies.board(@mystery)
+    :hint => replies.hint(@hint())
+    :help => replies.help(@mystery.evidence.crew)
   }
 }
 
@@ -147,45 +142,10 @@ spec fn is_next_move(command: Command, before: Game, after: Game) -> Bool {
   }
 }
 
-fn Game.is_last_night(self) -> Bool { @number == nights.all.size }
-
 // The whole game is replaced, so only the chosen count can carry over.
 fn Game.open(edit self, number: NightNumber) -> Text {
   self = Game.new(number, @chosen_scrapes)
   @opening()
-}
-
-fn Game.board(self) -> Text {
-  claim result.ends_with(@scrapes_left())
-
-  page([
-    "Habits (who turns what into what)\n{charts.habits(@mystery.evidence.crew)}",
-    "Scenery\n{charts.flats(@mystery.evidence)}",
-    @scrapes_left(),
-  ])
-}
-
-fn Game.scrapes_left(self) -> Text {
-  // The count that's shown is the one that scrapes are allowed by, and taken from.
-  spec count = @mystery.scrapes_left
-  spec noun = if count == 1 { "scrape" } else { "scrapes" }
-  claim result == "You have {count.with_commas()} {noun} left."
-
-  "You have {@mystery.scrapes_left.with_noun("scrape", "scrapes")} left."
-}
-
-fn Game.instructions(self) -> Text {
-  example = @mystery.evidence.crew.map(painter => painter.title()).join(" ")
-  """
-    Type a line:
-      scrape 2    to see what's just beneath the top coat of flat 2
-      {example}
-                  to name an order, first to last (initials will do)
-      look        to see the habits and the scenery again
-      next        to go on to the next night
-      night 40    to go to any night, from 1 to {nights.all.size}
-      hint, help, quit
-    """
 }
 
 spec fn is_scraped_or_refused(flat: Flat, before: Mystery, after: Mystery) -> Bool {
@@ -199,150 +159,39 @@ spec fn is_scraped_or_refused(flat: Flat, before: Mystery, after: Mystery) -> Bo
 }
 
 fn Game.scrape(edit self, flat: Flat) -> Text {
-  claim if (old @mystery).allows(flat) { result.ends_with(@scrapes_left()) }
+  claim if (old @mystery).allows(flat) { result.ends_with(replies.scrapes_left(@mystery)) }
 
-  seen = @mystery.scrape(flat) catch e { return prose(refusal_text(e)) }
-  top = @mystery.evidence.scenery[Int(flat)]
-  page([
-    prose("You scrape a corner of the {top.noun} on flat {flat.number()}, and find {found(seen)}."),
-    charts.flats(@mystery.evidence),
-    @scrapes_left(),
-  ])
-}
-
-fn found(seen: Scrape) -> Str { seen.beneath?.with_article else "bare canvas" }
-
-fn refusal_text(refusal: Refusal) -> Text {
-  match refusal {
-    :already_scraped(seen) => "You've scraped flat {seen.flat.number()}, and found {found(seen)}."
-    :none_left => "You have no scrapes left, and need none: only one order fits what you've seen."
-    :too_few_would_be_left => """
-      The stage manager catches your wrist. "Not that one, or you could run out of scrapes with more
-      than one order still in the running." You keep the scrape.
-      """
-  }
+  seen = @mystery.scrape(flat) catch e { return replies.refused_scrape(e) }
+  replies.scraped(seen, @mystery)
 }
 
 // Points to a flat while several orders fit. After that, each hint gives away one more turn.
-fn Game.hint(edit self) -> Text {
+fn Game.hint(edit self) -> Hint {
   claim if @mystery.is_settled() {
-    first = @mystery.truth()[..@turns_hinted]
     @turns_hinted == min(old @turns_hinted + 1, @mystery.truth().size)
-      and result.ends_with("First came {first.map(painter => painter.title()).join(", then ")}.")
+      and result is :first_turns(first)
+      and first == @mystery.truth()[..@turns_hinted]
   } else {
     @turns_hinted == old @turns_hinted
       and @mystery.advice() is some(flat)
-      and result.ends_with("beneath flat {1 + Int(flat)}.")
+      and result == :worth_scraping(flat)
   }
 
-  if @mystery.advice() is some(flat) {
-    return "Several orders still fit. They disagree about what's beneath flat {flat.number()}."
-  }
+  if @mystery.advice() is some(flat) { return :worth_scraping(flat) }
 
   if @turns_hinted < @mystery.evidence.crew.size { @turns_hinted += 1 }
-  known = @mystery.first_turns(@turns_hinted).map(painter => painter.title()).join(", then ")
-  "Only one order fits now. First came {known}."
+  :first_turns(@mystery.first_turns(@turns_hinted))
 }
 
-// Every answer is played out in the same way, before the player hears whether it's right.
 fn Game.answer(edit self, order: Order) -> Text {
   proved require is_order_of(order, @mystery.evidence.crew)
-  claim result.starts_with(played_out(order))
+  claim result.starts_with(replies.played_out(order))
 
-  performance = played_out(order)
-  if @objection(order) is some(objection) { return page([performance, prose(objection)]) }
-
-  @is_toasted = true
-  if @is_last_night() { @is_over = true }
-  page([performance, @ending(order)])
-}
-
-// Why the order is wrong, or none if it's right.
-fn Game.objection(self, order: Order) -> Text? {
-  claim (result is none) == (order == @mystery.truth())
-
-  // If a scrape rules the order out, the player is told what's really beneath that flat.
-  claim if @mystery.judge(order) is :against(seen) {
-    real = paint(seen.flat, @mystery.truth()).beneath?.with_article else "bare canvas"
-    result is some(text) and text.contains("found {real} beneath flat {1 + Int(seen.flat)},")
+  verdict = @mystery.judge(order)
+  if verdict is :right {
+    @is_toasted = true
+    if nights.is_last(@number) { @is_over = true }
   }
 
-  // If it makes another dream, the player is told of every flat that it gets wrong.
-  claim if @mystery.judge(order) is :other_scenery {
-    result is some(text) and text.ends_with("had {listed(@differences(order))}.")
-  }
-
-  match @mystery.judge(order) {
-    :right => none
-    :other_scenery =>
-      "That isn't the dream the sleeper had. The real one had {listed(@differences(order))}."
-    :against(seen) => """
-      It's the right dream with the wrong paint underneath.
-      You found {found(seen)} beneath flat {seen.flat.number()},
-      and this order doesn't leave that there.
-      """
-    :lookalike => """
-      It's the right dream, and fits all you've seen so far, but so does another order, and that's
-      the one they came in. The difference is under the paint, so scrape a flat.
-      """
-  }
+  replies.answer(order, verdict, @mystery, @number)
 }
-
-// This isn't a method, so it can't know which order is the true one.
-fn played_out(order: Order) -> Text {
-  proved require has_no_repeats(order)
-
-  page([
-    "The crew shut their eyes and go through it again.",
-    charts.replay(order),
-    "The curtain rises.",
-    dream.tell(order).join("\n"),
-  ])
-}
-
-// What was really on each flat that this order gets wrong.
-fn Game.differences(self, order: Order) -> List<Text> {
-  spec truth = @mystery.truth()
-  claim result
-    == Flat.all
-      .filter(flat => picture_after(flat, order) != picture_after(flat, truth))
-      .map(flat => "{picture_after(flat, truth).with_article} on flat {1 + Int(flat)}")
-
-  made = stage.scenery(order)
-  real = @mystery.evidence.scenery
-  wrong = Flat.all.filter(flat => made[Int(flat)] != real[Int(flat)])
-  wrong.map(flat => "{real[Int(flat)].with_article} on flat {flat.number()}")
-}
-
-fn Game.ending(self, order: Order) -> Text {
-  painter = cake_painter(order) else panic("every night has exactly one cake")
-  luck = if @mystery.is_settled() { "" } else { " You named it before your scrapes had proved it." }
-  paragraphs =
-    ["That's the dream, and that's the order!{luck}"] + story.toast(painter) + [@way_on()]
-  page(paragraphs.map(paragraph => prose(paragraph)))
-}
-
-// The toast's last line.
-fn Game.way_on(self) -> Text {
-  if @is_last_night() {
-    "That was the last case. Sleep well."
-  } else {
-    "Type next for night {@number + 1}, or quit."
-  }
-}
-
-fn Game.correction(self, mistake: Mistake) -> Text {
-  crew = names(people(@mystery.evidence.crew))
-  match mistake {
-    :unknown_command => "That isn't a command or an order. Type help to see what is."
-    :unknown_night => "Which night? Give one number from 1 to {nights.all.size}."
-    :unknown_flat => "Scrape which flat? Give one number from 1 to {Flat.all.size}."
-    :several_flats(picture) => "More than one flat shows {picture.with_article}. Give its number."
-    :unknown_painter => "One of those names isn't a painter's. Tonight's crew are {crew}."
-    :not_on_shift(person) => "{person.title} had the night off. Tonight's crew are {crew}."
-    :named_twice(person) => "{person.title} only came through once."
-    :left_out(painters) => "Name the whole crew on one line. You left out {names(painters)}."
-  }
-}
-
-fn names(painters: [Person]) -> Text { listed(painters.map(person => "{person.title}")) }

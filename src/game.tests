@@ -1,3 +1,5 @@
+import ./charts
+import ./dream
 import ./orders { all_orders }
 import ./reader { read_opening, unwrapped }
 import ./typing { check_width, reply_to, spelled_out }
@@ -122,9 +124,6 @@ test "a flat goes by either of its pictures, unless another flat shows the same 
     }
   }
 }
-
-// No night leaves a flat unpainted, but a new one could.
-expect found(Scrape { flat: :desk, beneath: none }) == "bare canvas"
 
 test "help repeats the rules and the instructions, whose example is read as an order" {
   var game = Game.new(each(1..=nights.all.size))

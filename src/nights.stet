@@ -6,6 +6,8 @@ pub const all: List<Night> = first_twelve + composed.lines().map(line => read_ni
 
 pub type NightNumber = Int where 1 <= it <= all.size, "must be from 1 to 365"
 
+pub fn is_last(number: NightNumber) -> Bool { number == all.size }
+
 // A line for each night from the 13th on, which src/compose found. Players know a night by its
 // number, so leave these as they are even if the composer changes.
 const composed: Str = embed "nights.txt"
