@@ -1,7 +1,7 @@
 // One sitting of the game: its state, and what each line does to it. The wording is in
 // replies.stet.
-import ./commands { Command }
-import ./mystery { Mystery, Scrape }
+import ./commands { Command, Mistake }
+import ./mystery { Evidence, Mystery, Scrape }
 import ./nights { NightNumber }
 import ./orders { Order, is_order_of }
 import ./replies { Hint, RaisedCount }
@@ -90,15 +90,33 @@ pub fn Game.respond(edit self, line: Str) -> Text? {
   // The toast only ever goes to the painter who really made the cake.
   claim before story.toast(painter) { made_a_cake(painter, (old @mystery).truth()) }
 
-  command = commands.parse(line, @mystery.evidence) catch e {
-    return if @is_toasted and e is not :unknown_night {
-      replies.way_on(@number)
-    } else {
-      replies.correction(e, @mystery.evidence.crew)
-    }
-  }
+  request = try read_request(line, @mystery.evidence)
+  if @is_toasted and not is_about_leaving(request) { return replies.way_on(@number) }
 
-  match try command {
+  match request {
+    :command(command) => @carry_out(command)
+    :mistake(mistake) => replies.correction(mistake, @mystery.evidence.crew)
+  }
+}
+
+// What a line asks for, or why that isn't clear.
+type Request = command(Command) | mistake(Mistake)
+
+fn read_request(line: Str, evidence: Evidence) -> Request? {
+  command = commands.parse(line, evidence) catch e { return :mistake(e) }
+  :command(try command)
+}
+
+// After the toast, all that's left to do is leave the night. Someone who mistypes `night` is trying
+// to, so they're told what was wrong and not just pointed to `next`.
+fn is_about_leaving(request: Request) -> Bool {
+  request is :command(:night(_) | :next | :quit) | :mistake(:unknown_night)
+}
+
+fn Game.carry_out(edit self, command: Command) -> Text {
+  proved require if command is :answer(order) { is_order_of(order, @mystery.evidence.crew) }
+
+  match command {
     :night(number) => @open(number)
     :next if nights.is_last(@number) => replies.no_next_night
     :next => @open(@number + 1)
@@ -106,7 +124,6 @@ pub fn Game.respond(edit self, line: Str) -> Text? {
       @is_over = true
       replies.farewell(@is_toasted)
     }
-    _ if @is_toasted => replies.way_on(@number)
     :scrape(flat) => @scrape(flat)
     :answer(order) => @answer(order)
     :look => replies.board(@mystery)
