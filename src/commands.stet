@@ -36,16 +36,16 @@ pub fn parse(line: Str, evidence: Evidence) -> Command? {
   }
 
   lower = line.lower_ascii()
-  words = lower.split_in(separators).filter(word => not word.is_empty() and not fillers.has(word))
+  words = split_words(lower)
   match words {
     [] => none
     ["look" | "l"] => :look
     ["hint"] => :hint
     ["help" | "?"] => :help
     ["next"] => :next
-    ["night", ..] => :night(parse_night(words[1..], lower))
+    ["night", ..] => :night(parse_night(words[1..]))
     ["quit" | "q" | "exit"] => :quit
-    ["scrape" | "s", ..] => :scrape(parse_flat(words[1..].join(" "), lower, evidence))
+    ["scrape" | "s", ..] => :scrape(parse_flat(words[1..].join(" "), evidence))
     ["order", ..] => :answer(parse_order(words[1..], evidence.crew))
     [first, ..] => {
       // Words like "hi" and "who" can be runs of initials too, so one run doesn't make an order.
@@ -57,23 +57,34 @@ pub fn parse(line: Str, evidence: Evidence) -> Command? {
   }
 }
 
-// Splitting the line drops any sign or point, but -3 and .3 are neither a night nor a flat.
-fn has_sign_or_point(number: Str, line: Str) -> Bool {
-  line.contains("-{number}") or line.contains(".{number}")
+// Drops the punctuation and the fillers. A dash or a point directly before a number is part of that
+// word, so -3 and .3 name neither a night nor a flat.
+fn split_words(line: Str) -> List<Str> {
+  var words = List<Str>(), start = 0
+  for part in line.split_in(separators) {
+    end = start + part.size
+    if start > 0 and line[start - 1] is '-' | '.' and part.to_int() is not none {
+      words.push(line[start - 1..end])
+    } else if not part.is_empty() and not fillers.has(part) {
+      words.push(part)
+    }
+
+    start = end + 1
+  }
+
+  words
 }
 
-fn parse_night(words: [Str], line: Str) -> NightNumber {
+fn parse_night(words: [Str]) -> NightNumber {
   [word] = words else fail Mistake.unknown_night
-  if has_sign_or_point(word, line) { fail Mistake.unknown_night }
   number = word.to_int() else fail Mistake.unknown_night
   NightNumber.of(number) else fail Mistake.unknown_night
 }
 
 // A flat goes by its number, by its old picture, or by a new picture that no other flat shows.
-fn parse_flat(name: Str, line: Str, evidence: Evidence) -> Flat {
+fn parse_flat(name: Str, evidence: Evidence) -> Flat {
   for flat in Flat.all {
-    if name == "{flat.number()}" and not has_sign_or_point(name, line) { return flat }
-    if is_called(flat.old_picture, name) { return flat }
+    if name == "{flat.number()}" or is_called(flat.old_picture, name) { return flat }
   }
 
   match Flat.all.filter(flat => is_called(evidence.scenery[Int(flat)], name)) {

@@ -12,6 +12,8 @@ fn parsed(line: Str) -> Command? {
   })
 }
 
+expect split_words("-1, then é.2 - 3. -cake -?") == ["-1", "é", ".2", "3", "cake", "?"]
+
 expect parsed(" \t") is none
 expect parsed("LOOK") == :look
 expect parsed("help") == :help
@@ -26,7 +28,7 @@ expect parsed(each("night 40", "NIGHT  040", "night -> 40", "Then night 40.")) =
 expect parsed("night 1") == :night(1) and parsed("night 365") == :night(365)
 
 test "night takes one number from 1 to 365, and nothing else" {
-  rest = each("", "0", "366", "2 3", "two", "2nd", "-3", ".3", "1.5", "18446744073709551617")
+  rest = each("", "0", "366", "2 3", "two", "2nd", "-3", ".3", "-+3", "1.5", "18446744073709551617")
   expect parsed("night {rest}") fails :unknown_night
 }
 
