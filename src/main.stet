@@ -19,11 +19,18 @@ fn main() -> u8 {
   0
 }
 
-// Some of cli's complaints are too wide for the screen, so they're wrapped. One that repeats
-// something long is left whole, since wrapping might not make it fit.
+// A complaint may repeat an argument, which can be of any length. One of up to about half the
+// screen is sure to fit on a line, and beyond that the complaint is left whole. This counts any
+// quotes.
+const max_wrapped_argument_columns = 40
+
+fn repeats_long_argument(error: cli.Error) -> Bool {
+  "{error.name}".size > max_wrapped_argument_columns
+}
+
+// Some of cli's complaints are too wide for the screen, so they're wrapped.
 fn complain(error: cli.Error) -> u8 {
-  is_long = "{error.name}".size > 40
-  if is_long { return cli.report(error) }
+  if repeats_long_argument(error) { return cli.report(error) }
   io.print_error(prose("cake: {error} (see --help)"))
   error.exit_code()
 }

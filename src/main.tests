@@ -158,6 +158,15 @@ test "a complaint that repeats a long option stays on one line" with scenarios {
   })
 }
 
+test "a complaint is wrapped if it repeats 40 columns, with their quotes, but not 41"
+    with scenarios {
+  (columns, lines) = each((40, 2), (41, 1))
+  option = "--a ".pad_end(columns - 2, 'z')
+  with_game(() => {
+    expect run_command("'{option}'").stderr.lines().size == lines
+  })
+}
+
 test "each reply is printed whole and in turn, and a blank line gets none" with scenarios {
   lines: List<Text> = ["obip", "ibpo", "", "hint", "dance", "scrape 4", "look", "hint", "ipbo"]
   var game = Game.new(1)
