@@ -17,7 +17,7 @@ fn scene(flat: Flat, picture: Picture) -> Text {
   claim if mishap(flat, picture) is some(rest) { result.ends_with(rest) }
 
   thing = picture.with_article
-  opening = match flat {
+  sentence = match flat {
     :desk => "The sleeper sits down at {thing}."
     :clock => "High on the wall, {thing} counts off the minutes."
     :blackboard => "The questions are chalked on {thing}."
@@ -25,7 +25,7 @@ fn scene(flat: Flat, picture: Picture) -> Text {
     :examiner => "Down the aisle comes {thing}, looking for cheats."
   }
 
-  if mishap(flat, picture) is some(rest) { "{opening}\n    {rest}" } else { opening }
+  if mishap(flat, picture) is some(rest) { "{sentence}\n    {rest}" } else { sentence }
 }
 
 // Whatever anyone paints on a flat, the dream has a joke for it.

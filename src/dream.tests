@@ -20,9 +20,9 @@ expect tell(regulars([:ines, :odile, :pim, :bram]))[5]
   == "With 3 cakes to blow out, the sleeper wakes 3 years older."
 
 test "every coat that can go on a flat has its own mishap" {
-  by_regulars =
+  painted =
     company.everyone.flat_map(painter => Picture.all.filter_map(from => habit(painter, from)))
-  expect by_regulars.all(picture => crew.paintable.has(picture))
+  expect painted.all(picture => crew.paintable.has(picture))
   expect mishap(each(Flat.all), each(crew.paintable)) is not none
 }
 

@@ -205,7 +205,7 @@ fn check_sitting(arguments: Str, opening: Str, turns: [Turn]) {
   })
 }
 
-test "help lists the new commands, and next gives nothing away" with scenarios {
+test "help gives the rules and every command, and next gives nothing away" with scenarios {
   check_sitting("", night_1.opening(scrapes: 2), [
     ("help", night_1.help()),
     ("next", night_2.opening(scrapes: 2)),

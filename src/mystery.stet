@@ -7,7 +7,8 @@ import ./stage { Flat, paint, scenery }
 // `beneath` is none if the flat has only ever had one coat.
 pub data Scrape { flat: Flat, beneath: Picture? }
 
-// All that the player has seen, apart from the habits and the old scenery, which never vary.
+// All that the player has seen, apart from the old scenery, which never varies. The crew comes with
+// tonight's habits.
 pub data Evidence { crew: List<Painter>, scenery: List<Picture>, scrapes: List<Scrape> }
 
 spec fn fits(order: [Painter], evidence: Evidence) -> Bool {

@@ -32,11 +32,11 @@ pub fn all_orders(crew: [Painter]) -> List<Order> {
   claim every order in result { is_order_of(order, crew) }
   claim if has_no_repeats(crew) { has_no_repeats(result) }
 
-  openings(crew, crew.size)
+  beginnings(crew, crew.size)
 }
 
 // Every way to fill the first `turns` turns.
-fn openings(crew: [Painter], turns: Size) -> List<Order> {
+fn beginnings(crew: [Painter], turns: Size) -> List<Order> {
   claim every order: Order {
     if order.size == turns and is_drawn_from(order, crew) { result.has(order) }
   }
@@ -45,9 +45,9 @@ fn openings(crew: [Painter], turns: Size) -> List<Order> {
   claim if has_no_repeats(crew) { has_no_repeats(result) }
 
   if turns == 0 { return [[]] }
-  shorter = openings(crew, turns - 1)
+  shorter = beginnings(crew, turns - 1)
   var longer = List<Order>()
-  for at, opening in shorter {
+  for at, beginning in shorter {
     invariant every done in shorter[..at], painter in crew {
       done.has(painter) or longer.has(done + [painter])
     }
@@ -56,7 +56,7 @@ fn openings(crew: [Painter], turns: Size) -> List<Order> {
       order.size == turns and is_drawn_from(order, crew) and shorter[..at].has(order[..turns - 1])
     }
 
-    longer.append(continuations(opening, crew))
+    longer.append(continuations(beginning, crew))
   }
 
   prove every order: Order {
@@ -75,16 +75,16 @@ fn openings(crew: [Painter], turns: Size) -> List<Order> {
 }
 
 // Every way to fill one more turn.
-fn continuations(opening: Order, crew: [Painter]) -> List<Order> {
-  claim every painter in crew { opening.has(painter) or result.has(opening + [painter]) }
+fn continuations(beginning: Order, crew: [Painter]) -> List<Order> {
+  claim every painter in crew { beginning.has(painter) or result.has(beginning + [painter]) }
   claim every order in result {
-    order.size == opening.size + 1
-      and order[..opening.size] == opening
-      and crew.has(order[opening.size])
-      and not opening.has(order[opening.size])
+    order.size == beginning.size + 1
+      and order[..beginning.size] == beginning
+      and crew.has(order[beginning.size])
+      and not beginning.has(order[beginning.size])
   }
 
   claim if has_no_repeats(crew) { has_no_repeats(result) }
 
-  crew.filter(painter => not opening.has(painter)).map(painter => opening + [painter])
+  crew.filter(painter => not beginning.has(painter)).map(painter => beginning + [painter])
 }

@@ -228,7 +228,7 @@ test "every opening, and help, gives the rules that the reader plays by" {
   expect unwrapped(paragraphs(reply_to(edit game, "help"))[0]) == unwrapped(reader.rules)
 }
 
-test "after any scrapes, every hint, scrape and answer gets the reply that the reader expects" {
+test "on nights 1 to 12, hints, scrapes and answers get the replies that the reader expects" {
   set_time_limit(120s)
   sitting = sit_down(each(1..=12))
   sitting.explore(sitting.board.every_outcome())
@@ -236,7 +236,7 @@ test "after any scrapes, every hint, scrape and answer gets the reply that the r
 
 // A large crew has too many orders to try after every scrape, so this tries all that fit the
 // scenery, and two more.
-test "so does every hint and scrape on the later nights, and every answer that's nearly right" {
+test "on later nights, hints, scrapes and near misses get the replies that the reader expects" {
   set_time_limit(120s)
   sitting = sit_down(each(13..=nights.all.size))
   others = [sitting.board.crew, sitting.truth.order.reversed()]
