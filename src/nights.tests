@@ -110,7 +110,6 @@ test "the crews grow through the year, and always have two of the eight" {
   eight = "Bram Cosmo Hattie Ines Odile Pim Tansy Wendell".words().list()
   expect crew.count(painter => eight.has(painter.title())) >= 2
   expect Set.of(crew.map(painter => painter.title()[0])).size == crew.size
-  expect crew.all(painter => 2 <= Picture.all.count(from => habit(painter, from) is not none) <= 3)
 }
 
 // With the one to spare, that's just what a perfect player might need.

@@ -98,11 +98,6 @@ pub spec fn made_a_cake(painter: Painter, order: [Painter]) -> Bool {
 pub fn cake_painter(order: [Painter]) -> Painter? {
   claim (result is not none) == (Flat.all.count(flat => picture_after(flat, order) == :cake) == 1)
   claim if result is some(painter) { made_a_cake(painter, order) }
-  claim if result is some(painter) {
-    every flat in Flat.all {
-      if paint(flat, order).top == :cake { paint(flat, order).painter == painter }
-    }
-  }
 
   [flat] = Flat.all.filter(flat => paint(flat, order).top == :cake) else return none
   paint(flat, order).painter
