@@ -60,19 +60,23 @@ pub fn parse(line: Str, evidence: Evidence) -> Command? {
 // Drops the punctuation and the fillers. A dash or a point directly before a number is part of that
 // word, so -3 and .3 name neither a night nor a flat.
 fn split_words(line: Str) -> List<Str> {
-  var words = List<Str>(), start = 0
-  for part in line.split_in(separators) {
-    end = start + part.size
-    if start > 0 and line[start - 1] is '-' | '.' and part.to_int() is not none {
-      words.push(line[start - 1..end])
-    } else if not part.is_empty() and not fillers.has(part) {
-      words.push(part)
+  var words = List<Str>(), end = 0
+  loop {
+    start = line.bytes.skip(end, separators)
+    if start == line.size { return words }
+    end = if line.bytes[start..].find_in(separators) is some(size) {
+      start + size
+    } else {
+      line.size
     }
 
-    start = end + 1
+    word = line[start..end]
+    if start > 0 and line[start - 1] is '-' | '.' and word.to_int() is not none {
+      words.push(line[start - 1..end])
+    } else if not fillers.has(word) {
+      words.push(word)
+    }
   }
-
-  words
 }
 
 fn parse_night(words: [Str]) -> NightNumber {
