@@ -137,7 +137,10 @@ fn objection(order: Order, verdict: Verdict, mystery: Mystery) -> Text? {
 
   match verdict {
     :right => none
-    :other_scenery => "That isn't the dream the sleeper had. The real one had {listed(differences(order, mystery))}."
+    :other_scenery => {
+      real_pictures = listed(differences(order, mystery))
+      "That isn't the dream the sleeper had. The real one had {real_pictures}."
+    }
     :against(seen) => """
       It's the right dream with the wrong paint underneath.
       You found {found(seen)} beneath flat {seen.flat.number()},
