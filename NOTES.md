@@ -61,5 +61,6 @@ The command line and the screen:
 - `--scrapes` with anything but one whole number from 1 to 5 ends the game with code 2 before it
   starts. `help` doesn't mention the option.
 - No line that the game prints is wider than 78 columns, even in `--help` or a complaint about the
-  command line, which is wrapped. But a complaint that repeats more than 40 columns of what I typed
-  isn't wrapped, and may be wider. The 78 columns don't bind the composer's `--help`.
+  command line, which is wrapped. But a complaint that repeats more than 40 columns of what I typed,
+  counting any quotes around it, isn't wrapped, and may be wider. The 78 columns don't bind the
+  composer's `--help`.

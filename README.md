@@ -116,23 +116,25 @@ that night with the same `--scrapes`, which never changes the case itself. The n
 usual count or with yours, but never with fewer than the usual minus one. Its opening gives both
 numbers exactly when the count isn't the one that you chose.
 
-**The facts in a reply are true.** That covers the count of scrapes left, the cells in the tables of
-habits, scenery and replays, the picture in each scene of a dream, and the flats or the scrape that
-are held against a wrong order. Whatever is painted has a joke. While several orders fit, a hint
-names a flat that you may scrape and that rules one out. After that, each hint gives one more turn
-of the true order.
+**The tables and hints don't lie.** The count of scrapes left is right, and so are the cells in the
+tables of habits, scenery and replays, the picture in each scene of a dream, and the flats or the
+scrape that are held against a wrong order. Whatever is painted has a joke. While several orders
+fit, a hint names a flat that you may scrape and that rules one out. After that, each hint gives one
+more turn of the true order. Putting those parts on the screen is only tested.
 
 ## What's only checked or tested
 Whenever a night opens, the game checks that it starts with enough scrapes and, after the twelfth,
 that no single scrape settles it. At the toast, it checks that there's exactly one cake. A failed
 check would end the game, so tests open all 365 nights with every count of scrapes. They also check
-what NOTES.md says of the nights, that each has just one scrape to spare, and that your count is
-only raised to the fewest that are enough. Nothing about the composer is proved, and the game
-doesn't rely on it.
+that each has a carousel, a band, a cake that several could have painted and just one scrape to
+spare, that no two look alike, and that your count is only raised to the fewest that are enough.
+Nothing about the composer is proved, and the game doesn't rely on it.
 
 Reading what you type is only tested: the command line, and which command, night, flat or painter
 your words name. So is putting a screen together: that a command gets the right tables and
-sentences, their wording and their width, and that a refused scrape gives nothing away.
+sentences, their width, the rest of the wording, such as the sentence on what a scrape found, and
+that a refused scrape gives nothing away.
+
 `stet test --scripts` checks screens in two ways. It compares whole sittings with the text in
 src/samples. It also has a model player (src/reader.tests), which shares no code with the game, read
 each opening and work out what the replies should be. That's done on every night, with every count
